@@ -1,0 +1,61 @@
+// The integer types that a list of indices can be made of.
+
+// Lets one piece of code work on the bits of any integer type.
+pub trait IndexWord: Plain {
+  // The type's highest bit. A list whose indices are all below this has that bit to spare.
+  const top_bit: u64
+
+  // The value in two's complement, so a negative one is out of range for any list.
+  bits(self) -> u64
+
+  // The value that has as many of these low bits as the type holds.
+  from_bits(bits: u64) -> Self
+}
+
+pub u8 is IndexWord {
+  top_bit = 1 << 7
+  fn bits(self) -> u64 { u64(self) }
+  fn from_bits(bits: u64) -> u8 { u8.wrap(bits) }
+}
+
+pub u16 is IndexWord {
+  top_bit = 1 << 15
+  fn bits(self) -> u64 { u64(self) }
+  fn from_bits(bits: u64) -> u16 { u16.wrap(bits) }
+}
+
+pub u32 is IndexWord {
+  top_bit = 1 << 31
+  fn bits(self) -> u64 { u64(self) }
+  fn from_bits(bits: u64) -> u32 { u32.wrap(bits) }
+}
+
+pub u64 is IndexWord {
+  top_bit = 1 << 63
+  fn bits(self) -> u64 { self }
+  fn from_bits(bits: u64) -> u64 { bits }
+}
+
+pub i8 is IndexWord {
+  top_bit = 1 << 7
+  fn bits(self) -> u64 { u64.wrap(self) }
+  fn from_bits(bits: u64) -> i8 { i8.wrap(bits) }
+}
+
+pub i16 is IndexWord {
+  top_bit = 1 << 15
+  fn bits(self) -> u64 { u64.wrap(self) }
+  fn from_bits(bits: u64) -> i16 { i16.wrap(bits) }
+}
+
+pub i32 is IndexWord {
+  top_bit = 1 << 31
+  fn bits(self) -> u64 { u64.wrap(self) }
+  fn from_bits(bits: u64) -> i32 { i32.wrap(bits) }
+}
+
+pub Int is IndexWord {
+  top_bit = 1 << 63
+  fn bits(self) -> u64 { u64.wrap(self) }
+  fn from_bits(bits: u64) -> Int { Int.wrap(bits) }
+}

@@ -1,0 +1,36 @@
+// Slow and obvious versions of the package's calls, and lists to try them on. Nothing here calls
+// the package.
+
+import random
+import reorder { Refusal }
+
+pub fn refusal(order: [Int]) -> Refusal? {
+  for at, index in order {
+    if index < 0 or index >= order.size { return :out_of_range(at) }
+  }
+
+  var seen = Set<Int>()
+  for at, index in order {
+    if not seen.add(index) { return :repeated(at) }
+  }
+
+  none
+}
+
+pub fn identity(size: Size) -> List<Int> { List.filled_by(size, at => at) }
+
+pub fn shuffled(size: Size, seed: Int) -> List<Int> {
+  var order = identity(size), rng = random.new(seed)
+  rng.shuffle(edit order)
+  order
+}
+
+// Every list of this size whose entries are from -1 to the size, so one too far at each end.
+pub fn all_lists(size: Size) -> List<List<Int>> {
+  var lists: List<List<Int>> = [[]]
+  for _ in 0..size {
+    lists = lists.flat_map(list => List.filled_by(size + 2, n => list + [n - 1]))
+  }
+
+  lists
+}

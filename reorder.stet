@@ -11,12 +11,16 @@ pub module
 
 import ./core/index_word
 import ./core/marks
+import ./core/mover
+import ./core/permute
 import ./core/refusal
 
 // The types that an order can be made of: u8 to u64, i8 to i32, and Int.
 pub trait IndexWord = index_word.IndexWord
 
+pub type Mover = mover.Mover
 pub type Refusal = refusal.Refusal
+pub type WrongSize = refusal.WrongSize
 
 // Fails unless the list is a permutation. The other calls check their lists too, so there's no need
 // to call this first.
@@ -27,4 +31,22 @@ pub fn check<I: IndexWord>(edit order: [I]) fails Refusal {
   } else {
     _ = marks.mark_aside(order)
   }
+}
+
+// Reorders one array, so that position i gets the item that was at `order[i]`.
+pub fn apply<I: IndexWord, T: Any>(edit order: [I], edit items: [T]) fails Refusal {
+  apply_all(edit order, (edit arrays) => arrays.move(edit items))
+}
+
+// Reorders several arrays together. They're all measured before any of them changes.
+//
+//     reorder.apply_all(edit order, (edit arrays) => {
+//       arrays.move(edit names)
+//       arrays.move(edit prices)
+//     })
+//
+// The closure is called many times. It has to move the same arrays every time, each of them once,
+// and should do nothing else.
+pub fn apply_all<I: IndexWord>(edit order: [I], arrays: fn(edit Mover)) fails Refusal {
+  permute.arrays(edit order, arrays)
 }

@@ -1,7 +1,8 @@
 // Checks a list of indices by marking the position that each one names.
 //
 // A mark is the top bit of the list's own entry if no index needs that bit, and otherwise a bit in
-// a set that's kept aside.
+// a set that's kept aside. A permutation names every position, so the check leaves them all marked,
+// and the walk that follows clears each mark as it visits. That's what restores the list.
 
 import bitset { BitSet }
 import ./index_word { IndexWord }
@@ -40,6 +41,14 @@ pub fn mark_in_place<I: IndexWord>(edit order: [I]) fails Refusal {
   }
 }
 
+// Returns the index at a position and clears its mark, or returns none if it was visited before.
+pub inline fn visit_in_place<I: IndexWord>(edit order: [I], at: Int) -> Int? {
+  entry = order[at]
+  if not is_marked(entry) { return none }
+  order[at] = unmarked(entry)
+  index_in(entry)
+}
+
 pub fn unmark_all<I: IndexWord>(edit order: [I]) {
   for edit entry in order { entry = unmarked(entry) }
 }
@@ -53,4 +62,9 @@ pub fn mark_aside<I: IndexWord>(order: [I]) -> BitSet fails Refusal {
   }
 
   marks
+}
+
+// Like visit_in_place, for the marks from mark_aside.
+pub inline fn visit_aside<I: IndexWord>(order: [I], edit marks: BitSet, at: Int) -> Int? {
+  if marks.remove(at) { Int(order[at].bits()) } else { none }
 }

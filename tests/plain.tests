@@ -17,6 +17,8 @@ pub fn refusal(order: [Int]) -> Refusal? {
   none
 }
 
+pub fn applied<T: Copy>(order: [Int], items: [T]) -> List<T> { order.map(from => items[from]) }
+
 pub fn identity(size: Size) -> List<Int> { List.filled_by(size, at => at) }
 
 pub fn shuffled(size: Size, seed: Int) -> List<Int> {

@@ -1,0 +1,58 @@
+// Makes the same swaps in each of the caller's arrays.
+//
+// The caller names its arrays in a closure, since they may be of any number and types. The closure
+// is called once to measure them, and then once for each batch of swaps, so that each array is
+// worked on in a tight loop of its own.
+
+import ./refusal { Refusal, WrongSize }
+
+const batch_size = 128
+
+// Moves the items of each array that it's given.
+pub type Mover {
+  // The size that every array must have.
+  size: Size,
+  swaps: [(Int, Int); batch_size] = [(0, 0); batch_size],
+  swap_count: Int = 0,
+  // These two are only used while the arrays are measured, which is when there are no swaps.
+  arrays_measured: Int = 0,
+  refusal: Refusal? = none,
+} where 0 <= swap_count <= batch_size
+
+// Has this array reordered along with the others.
+pub fn Mover.move<T: Any>(edit self, edit items: [T]) {
+  if @swap_count == 0 { return @measure(items.size) }
+  if items.size != @size {
+    panic("an array's size changed while it was being reordered")
+  }
+
+  for (a, b) in @swaps[..@swap_count] { items.swap(a, b) }
+}
+
+fn Mover.measure(edit self, size: Size) {
+  if size != @size and @refusal is none {
+    @refusal = :wrong_size(WrongSize { array: @arrays_measured, size, expected: @size })
+  }
+
+  @arrays_measured += 1
+}
+
+// Fails unless every array has this size.
+internal fn Mover.checked(size: Size, arrays: fn(edit Mover)) -> Mover fails Refusal {
+  var mover = Mover { size }
+  arrays(edit mover)
+  if mover.refusal is some(refusal) { fail refusal }
+  mover
+}
+
+// Adds a swap to the batch. Call `flush` after the last one.
+internal inline fn Mover.swap(edit self, a: Int, b: Int, arrays: fn(edit Mover)) {
+  @swaps[@swap_count] = (a, b)
+  @swap_count += 1
+  if @swap_count == batch_size { @flush(arrays) }
+}
+
+internal fn Mover.flush(edit self, arrays: fn(edit Mover)) {
+  if @swap_count > 0 { arrays(edit self) }
+  @swap_count = 0
+}

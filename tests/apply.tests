@@ -1,0 +1,96 @@
+import reorder { IndexWord, Refusal, WrongSize }
+import ./plain
+
+// Applies the list to three arrays of different types, and expects what the plain version gives.
+fn expect_plain_result<I: IndexWord + Equal>(indices: [Int], convert: fn(Int) -> I) {
+  given = indices.map(convert)
+  rows = plain.identity(indices.size)
+  var order = copy given, refusal: Refusal? = none
+  var ids = copy rows, names = rows.map(row => "row {row}"), parities = rows.map(row => u8(row % 2))
+  reorder.apply_all(edit order, (edit arrays) => {
+    arrays.move(edit ids)
+    arrays.move(edit names)
+    arrays.move(edit parities)
+  }) catch found {
+    refusal = found
+  }
+
+  expect refusal == plain.refusal(indices)
+  expect order == given
+  expect ids == if refusal is none { plain.applied(indices, rows) } else { rows }
+  expect names == ids.map(row => "row {row}") and parities == ids.map(row => u8(row % 2))
+}
+
+test "each index says where an item comes from" {
+  var order = [2, 0, 1], letters = ['a', 'b', 'c']
+  reorder.apply(edit order, edit letters)
+  expect letters == ['c', 'a', 'b'] and order == [2, 0, 1]
+}
+
+test "every short list is applied, or refused with nothing changed" {
+  for order in plain.all_lists(each(0..=4)) { expect_plain_result(order, n => n) }
+}
+
+test "every type of index works" (seed: Int, size: u8) {
+  order = plain.shuffled(size % 129, seed)
+  expect_plain_result(order, u8)
+  expect_plain_result(order, u16)
+  expect_plain_result(order, u32)
+  expect_plain_result(order, u64)
+  expect_plain_result(order, i8)
+  expect_plain_result(order, i16)
+  expect_plain_result(order, i32)
+  expect_plain_result(order, n => n)
+}
+
+test "bytes work with a spare bit or without" (seed: Int, at: u8, index: u8) {
+  var order = plain.shuffled(each(128, 129, 130, 256), seed)
+  expect_plain_result(order, u8)
+  order[Int(at) % order.size] = index
+  expect_plain_result(order, u8)
+}
+
+test "u16 indices work with a spare bit or without" {
+  expect_plain_result(plain.shuffled(each(32_768, 32_769, 65_536), 1), u16)
+}
+
+test "an array of the wrong size is refused before any array changes" {
+  size = each(0, 2, 4)
+  var order = [2, 0, 1], right = [7, 8, 9], wrong = plain.identity(size), also_wrong = [5]
+  expect reorder.apply_all(edit order, (edit arrays) => {
+    arrays.move(edit right)
+    arrays.move(edit wrong)
+    arrays.move(edit also_wrong)
+  }) fails :wrong_size(WrongSize { array: 1, size: _, expected: 3 })
+
+  expect order == [2, 0, 1] and right == [7, 8, 9] and wrong == plain.identity(size)
+}
+
+test "a wrong size is refused even if nothing would move" {
+  var order = List<u32>(), items = [1]
+  expect reorder.apply(edit order, edit items) fails :wrong_size(WrongSize {
+    array: 0,
+    size: 1,
+    expected: 0,
+  })
+
+  expect "{Refusal.wrong_size(WrongSize { array: 0, size: 1, expected: 2 })}"
+    == "array 0 has size 1, not 2"
+}
+
+test "a part of an array can be reordered, as can a list of arrays" {
+  var order = [1, 0], columns: List<List<Int>> = [[1, 2, 3], [4, 5, 6]]
+  reorder.apply_all(edit order, (edit arrays) => {
+    for edit column in columns { arrays.move(edit column[1..]) }
+  })
+
+  expect columns == [[1, 3, 2], [4, 6, 5]]
+}
+
+unique type Ticket { number: Int }
+
+test "items that can't be copied can be reordered" {
+  var order = [1, 2, 0], tickets = List.filled_by(3, number => Ticket { number })
+  reorder.apply(edit order, edit tickets)
+  expect tickets.map(ticket => ticket.number) == [1, 2, 0]
+}

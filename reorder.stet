@@ -48,5 +48,15 @@ pub fn apply<I: IndexWord, T: Any>(edit order: [I], edit items: [T]) fails Refus
 // The closure is called many times. It has to move the same arrays every time, each of them once,
 // and should do nothing else.
 pub fn apply_all<I: IndexWord>(edit order: [I], arrays: fn(edit Mover)) fails Refusal {
-  permute.arrays(edit order, arrays)
+  permute.arrays(edit order, :forward, arrays)
+}
+
+// Reverses `apply`, so that the item at position i goes to `order[i]`.
+pub fn undo<I: IndexWord, T: Any>(edit order: [I], edit items: [T]) fails Refusal {
+  undo_all(edit order, (edit arrays) => arrays.move(edit items))
+}
+
+// Reverses `apply_all`, and takes the same kind of closure.
+pub fn undo_all<I: IndexWord>(edit order: [I], arrays: fn(edit Mover)) fails Refusal {
+  permute.arrays(edit order, :backward, arrays)
 }

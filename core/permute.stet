@@ -1,12 +1,13 @@
 // Checks an order and the caller's arrays, and then moves the arrays along the order's cycles.
 
-import ./cycles
+import ./cycles { Direction }
 import ./index_word { IndexWord }
 import ./marks
 import ./mover { Mover }
 import ./refusal { Refusal }
 
-pub fn arrays<I: IndexWord>(edit order: [I], each_array: fn(edit Mover)) fails Refusal {
+pub fn arrays<I: IndexWord>(edit order: [I], direction: Direction, each_array: fn(edit Mover))
+    fails Refusal {
   // The arrays are measured first, since nothing may fail while the order is marked.
   var mover = Mover.checked(order.size, each_array)
   size = order.size
@@ -14,6 +15,7 @@ pub fn arrays<I: IndexWord>(edit order: [I], each_array: fn(edit Mover)) fails R
     marks.mark_in_place(edit order)
     cycles.walk(
       size,
+      direction,
       at => marks.visit_in_place(edit order, at),
       (a, b) => mover.swap(a, b, each_array),
     )
@@ -21,6 +23,7 @@ pub fn arrays<I: IndexWord>(edit order: [I], each_array: fn(edit Mover)) fails R
     var aside = marks.mark_aside(order)
     cycles.walk(
       size,
+      direction,
       at => marks.visit_aside(order, edit aside, at),
       (a, b) => mover.swap(a, b, each_array),
     )

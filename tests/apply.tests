@@ -19,6 +19,19 @@ fn expect_plain_result<I: IndexWord + Equal>(indices: [Int], convert: fn(Int) ->
   expect order == given
   expect ids == if refusal is none { plain.applied(indices, rows) } else { rows }
   expect names == ids.map(row => "row {row}") and parities == ids.map(row => u8(row % 2))
+
+  // Undoing is refused for the same reason, or puts everything back.
+  var undo_refusal: Refusal? = none
+  reorder.undo_all(edit order, (edit arrays) => {
+    arrays.move(edit ids)
+    arrays.move(edit names)
+  }) catch found {
+    undo_refusal = found
+  }
+
+  expect undo_refusal == refusal
+  expect order == given
+  expect ids == rows and names == rows.map(row => "row {row}")
 }
 
 test "each index says where an item comes from" {
@@ -27,7 +40,13 @@ test "each index says where an item comes from" {
   expect letters == ['c', 'a', 'b'] and order == [2, 0, 1]
 }
 
-test "every short list is applied, or refused with nothing changed" {
+test "to undo, each index says where an item goes" {
+  var order = [2, 0, 1], letters = ['a', 'b', 'c']
+  reorder.undo(edit order, edit letters)
+  expect letters == ['b', 'c', 'a'] and order == [2, 0, 1]
+}
+
+test "every short list is applied and undone, or refused with nothing changed" {
   for order in plain.all_lists(each(0..=4)) { expect_plain_result(order, n => n) }
 }
 

@@ -9,8 +9,9 @@
 
 pub module
 
+import ./core/algebra
 import ./core/index_word
-import ./core/marks
+import ./core/marks { Marks }
 import ./core/mover
 import ./core/permute
 import ./core/refusal
@@ -25,12 +26,7 @@ pub type WrongSize = refusal.WrongSize
 // Fails unless the list is a permutation. The other calls check their lists too, so there's no need
 // to call this first.
 pub fn check<I: IndexWord>(edit order: [I]) fails Refusal {
-  if marks.has_spare_bit(order) {
-    marks.mark_in_place(edit order)
-    marks.unmark_all(edit order)
-  } else {
-    _ = marks.mark_aside(order)
-  }
+  Marks.checked(edit order).clear(edit order)
 }
 
 // Reorders one array, so that position i gets the item that was at `order[i]`.
@@ -60,3 +56,6 @@ pub fn undo<I: IndexWord, T: Any>(edit order: [I], edit items: [T]) fails Refusa
 pub fn undo_all<I: IndexWord>(edit order: [I], arrays: fn(edit Mover)) fails Refusal {
   permute.arrays(edit order, :backward, arrays)
 }
+
+// Changes the order into its inverse, so that applying it does what undoing it did.
+pub fn invert<I: IndexWord>(edit order: [I]) fails Refusal { algebra.invert(edit order) }

@@ -8,7 +8,33 @@ import bitset { BitSet }
 import ./index_word { IndexWord }
 import ./refusal { Refusal }
 
-pub fn has_spare_bit<I: IndexWord>(order: [I]) -> Bool { u64(order.size) <= I.top_bit }
+// Where an order's marks are.
+pub type Marks = in_place | aside(BitSet)
+
+// Checks a list. A permutation is left with every position marked, so the caller has to visit them
+// all, or else call `clear`. Any other list is left as it was.
+pub fn Marks.checked<I: IndexWord>(edit order: [I]) -> Marks fails Refusal {
+  if not has_spare_bit(order) { return :aside(mark_aside(order)) }
+  mark_in_place(edit order)
+  :in_place
+}
+
+// Returns the index at a position and clears its mark, or returns none if it was visited before.
+pub inline fn Marks.visit<I: IndexWord>(edit self, edit order: [I], at: Int) -> Int? {
+  if edit self is :aside(aside) { return visit_aside(order, edit aside, at) }
+
+  entry = order[at]
+  if not is_marked(entry) { return none }
+  order[at] = unmarked(entry)
+  index_in(entry)
+}
+
+// Gives back the bits that are still borrowed.
+pub fn Marks.clear<I: IndexWord>(take self, edit order: [I]) {
+  if self is :in_place { unmark_all(edit order) }
+}
+
+fn has_spare_bit<I: IndexWord>(order: [I]) -> Bool { u64(order.size) <= I.top_bit }
 
 fn is_marked<I: IndexWord>(entry: I) -> Bool { (entry.bits() & I.top_bit) != 0 }
 fn marked<I: IndexWord>(entry: I) -> I { I.from_bits(entry.bits() | I.top_bit) }
@@ -24,9 +50,7 @@ fn check_range<I: IndexWord>(order: [I]) fails Refusal {
   }
 }
 
-// Checks the list in its own spare bits. A permutation is left with every entry marked, and any
-// other list is left as it was.
-pub fn mark_in_place<I: IndexWord>(edit order: [I]) fails Refusal {
+fn mark_in_place<I: IndexWord>(edit order: [I]) fails Refusal {
   require has_spare_bit(order)
 
   check_range(order)
@@ -41,15 +65,7 @@ pub fn mark_in_place<I: IndexWord>(edit order: [I]) fails Refusal {
   }
 }
 
-// Returns the index at a position and clears its mark, or returns none if it was visited before.
-pub inline fn visit_in_place<I: IndexWord>(edit order: [I], at: Int) -> Int? {
-  entry = order[at]
-  if not is_marked(entry) { return none }
-  order[at] = unmarked(entry)
-  index_in(entry)
-}
-
-pub fn unmark_all<I: IndexWord>(edit order: [I]) {
+fn unmark_all<I: IndexWord>(edit order: [I]) {
   for edit entry in order { entry = unmarked(entry) }
 }
 
@@ -64,7 +80,7 @@ pub fn mark_aside<I: IndexWord>(order: [I]) -> BitSet fails Refusal {
   marks
 }
 
-// Like visit_in_place, for the marks from mark_aside.
+// Like Marks.visit, for the marks from mark_aside.
 pub inline fn visit_aside<I: IndexWord>(order: [I], edit marks: BitSet, at: Int) -> Int? {
   if marks.remove(at) { Int(order[at].bits()) } else { none }
 }

@@ -2,7 +2,7 @@
 
 import ./cycles { Direction }
 import ./index_word { IndexWord }
-import ./marks
+import ./marks { Marks }
 import ./mover { Mover }
 import ./refusal { Refusal }
 
@@ -10,24 +10,14 @@ pub fn arrays<I: IndexWord>(edit order: [I], direction: Direction, each_array: f
     fails Refusal {
   // The arrays are measured first, since nothing may fail while the order is marked.
   var mover = Mover.checked(order.size, each_array)
+  var marks = Marks.checked(edit order)
   size = order.size
-  if marks.has_spare_bit(order) {
-    marks.mark_in_place(edit order)
-    cycles.walk(
-      size,
-      direction,
-      at => marks.visit_in_place(edit order, at),
-      (a, b) => mover.swap(a, b, each_array),
-    )
-  } else {
-    var aside = marks.mark_aside(order)
-    cycles.walk(
-      size,
-      direction,
-      at => marks.visit_aside(order, edit aside, at),
-      (a, b) => mover.swap(a, b, each_array),
-    )
-  }
+  cycles.walk(
+    size,
+    direction,
+    at => marks.visit(edit order, at),
+    (a, b) => mover.swap(a, b, each_array),
+  )
 
   mover.flush(each_array)
 }

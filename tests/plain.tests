@@ -19,6 +19,12 @@ pub fn refusal(order: [Int]) -> Refusal? {
 
 pub fn applied<T: Copy>(order: [Int], items: [T]) -> List<T> { order.map(from => items[from]) }
 
+pub fn inverse(order: [Int]) -> List<Int> {
+  var result = List.filled(order.size, 0)
+  for at, index in order { result[index] = at }
+  result
+}
+
 pub fn identity(size: Size) -> List<Int> { List.filled_by(size, at => at) }
 
 pub fn shuffled(size: Size, seed: Int) -> List<Int> {

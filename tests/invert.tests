@@ -1,0 +1,29 @@
+import reorder { IndexWord, Refusal }
+import ./plain
+
+fn expect_plain_result<I: IndexWord + Equal>(indices: [Int], convert: fn(Int) -> I) {
+  var order = indices.map(convert), refusal: Refusal? = none
+  reorder.invert(edit order) catch found { refusal = found }
+  expect refusal == plain.refusal(indices)
+  expected = if refusal is none { plain.inverse(indices) } else { copy indices }
+  expect order == expected.map(convert)
+}
+
+test "every short list is inverted, or refused and left alone" {
+  for order in plain.all_lists(each(0..=4)) { expect_plain_result(order, i32) }
+}
+
+test "bytes are inverted with a spare bit or without" (seed: Int, at: u8, index: u8) {
+  var order = plain.shuffled(each(128, 129, 256), seed)
+  expect_plain_result(order, u8)
+  order[Int(at) % order.size] = index
+  expect_plain_result(order, u8)
+}
+
+test "applying the inverse puts every item back" (seed: Int, given: List<Text>) {
+  var order = plain.shuffled(given.size, seed), items = copy given
+  reorder.apply(edit order, edit items)
+  reorder.invert(edit order)
+  reorder.apply(edit order, edit items)
+  expect items == given
+}

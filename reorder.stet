@@ -59,3 +59,10 @@ pub fn undo_all<I: IndexWord>(edit order: [I], arrays: fn(edit Mover)) fails Ref
 
 // Changes the order into its inverse, so that applying it does what undoing it did.
 pub fn invert<I: IndexWord>(edit order: [I]) fails Refusal { algebra.invert(edit order) }
+
+// Changes `second` into the one order that does what applying `first` and then `second` did.
+//
+// Both have to be permutations of the same size. If neither is one, the refusal is about `second`.
+pub fn compose<I: IndexWord>(first: [I], edit second: [I]) fails Refusal {
+  algebra.compose(first, edit second)
+}

@@ -29,6 +29,24 @@ pub inline fn Marks.visit<I: IndexWord>(edit self, edit order: [I], at: Int) -> 
   index_in(entry)
 }
 
+// Checks a second list of the same size by clearing the mark that each of its indices names, so it
+// needs no marks of its own. Whether it passes or not, this gives back the borrowed bits.
+pub fn Marks.check_other<I: IndexWord>(take self, edit order: [I], other: [I]) fails Refusal {
+  require other.size == order.size
+
+  check_range(other) catch refusal {
+    @clear(edit order)
+    fail refusal
+  }
+
+  for at, entry in other {
+    if @visit(edit order, Int(entry.bits())) is none {
+      @clear(edit order)
+      fail :repeated(at)
+    }
+  }
+}
+
 // Gives back the bits that are still borrowed.
 pub fn Marks.clear<I: IndexWord>(take self, edit order: [I]) {
   if self is :in_place { unmark_all(edit order) }

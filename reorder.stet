@@ -15,12 +15,14 @@ import ./core/marks { Marks }
 import ./core/mover
 import ./core/permute
 import ./core/refusal
+import ./core/swaps
 
 // The types that an order can be made of: u8 to u64, i8 to i32, and Int.
 pub trait IndexWord = index_word.IndexWord
 
 pub type Mover = mover.Mover
 pub type Refusal = refusal.Refusal
+pub type Swaps<I: IndexWord> = swaps.Swaps<I>
 pub type WrongSize = refusal.WrongSize
 
 // Fails unless the list is a permutation. The other calls check their lists too, so there's no need

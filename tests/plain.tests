@@ -25,6 +25,18 @@ pub fn inverse(order: [Int]) -> List<Int> {
   result
 }
 
+// A position that keeps its item counts as a cycle too.
+pub fn cycle_count(order: [Int]) -> Int {
+  var seen = Set<Int>(), count = 0
+  for start in 0..order.size {
+    if not seen.has(start) { count += 1 }
+    var at = start
+    while seen.add(at) { at = order[at] }
+  }
+
+  count
+}
+
 pub fn identity(size: Size) -> List<Int> { List.filled_by(size, at => at) }
 
 pub fn shuffled(size: Size, seed: Int) -> List<Int> {

@@ -1,0 +1,53 @@
+// An order that has been split into swaps once, to be used many times.
+
+import ./cycles
+import ./index_word { IndexWord }
+import ./marks
+import ./mover { Mover }
+import ./refusal { Refusal }
+
+// The fewest swaps that do what an order does. Using them needs no marks and no second check of the
+// order, so they can be shared between readers.
+pub type Swaps<I: IndexWord> {
+  // The size of the order, which every array must have.
+  pub readonly size: Size,
+  // Pairs of positions that trade items, in the order in which they do.
+  pub readonly steps: List<(I, I)>,
+}
+
+// Checks an order and splits it. The order is only read, so this keeps its marks aside.
+pub fn Swaps.of(order: [I]) -> Swaps<I> fails Refusal {
+  var aside = marks.mark_aside(order), steps = List<(I, I)>()
+  cycles.walk(
+    order.size,
+    :forward,
+    at => marks.visit_aside(order, edit aside, at),
+    (a, b) => steps.push((I.from_bits(u64(a)), I.from_bits(u64(b)))),
+  )
+
+  Swaps { size: order.size, steps }
+}
+
+// Does what `reorder.apply` does with the order.
+pub fn Swaps.apply<I: IndexWord, T: Any>(self, edit items: [T]) fails Refusal {
+  @apply_all((edit arrays) => arrays.move(edit items))
+}
+
+// Does what `reorder.apply_all` does with the order, and takes the same kind of closure.
+pub fn Swaps.apply_all(self, arrays: fn(edit Mover)) fails Refusal {
+  var mover = Mover.checked(@size, arrays)
+  for (a, b) in @steps { mover.swap(Int(a.bits()), Int(b.bits()), arrays) }
+  mover.flush(arrays)
+}
+
+// Reverses `apply`.
+pub fn Swaps.undo<I: IndexWord, T: Any>(self, edit items: [T]) fails Refusal {
+  @undo_all((edit arrays) => arrays.move(edit items))
+}
+
+// Reverses `apply_all`, and takes the same kind of closure.
+pub fn Swaps.undo_all(self, arrays: fn(edit Mover)) fails Refusal {
+  var mover = Mover.checked(@size, arrays)
+  for (a, b) in reverse @steps { mover.swap(Int(a.bits()), Int(b.bits()), arrays) }
+  mover.flush(arrays)
+}

@@ -20,12 +20,14 @@ pub fn Marks.checked<I: IndexWord>(edit order: [I]) -> Marks fails Refusal {
 }
 
 // Returns the index at a position and clears its mark, or returns none if it was visited before.
+// It also starts to load the entry that the index leads to.
 pub inline fn Marks.visit<I: IndexWord>(edit self, edit order: [I], at: Int) -> Int? {
   if edit self is :aside(aside) { return visit_aside(order, edit aside, at) }
 
   entry = order[at]
   if not is_marked(entry) { return none }
   order[at] = unmarked(entry)
+  order.prefetch(index_in(entry))
   index_in(entry)
 }
 
@@ -100,5 +102,8 @@ pub fn mark_aside<I: IndexWord>(order: [I]) -> BitSet fails Refusal {
 
 // Like Marks.visit, for the marks from mark_aside.
 pub inline fn visit_aside<I: IndexWord>(order: [I], edit marks: BitSet, at: Int) -> Int? {
-  if marks.remove(at) { Int(order[at].bits()) } else { none }
+  if not marks.remove(at) { return none }
+  index = Int(order[at].bits())
+  order.prefetch(index)
+  index
 }

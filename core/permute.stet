@@ -5,6 +5,7 @@ import ./index_word { IndexWord }
 import ./marks { Marks }
 import ./mover { Mover }
 import ./refusal { Refusal }
+import ./walkers
 
 pub fn arrays<I: IndexWord>(edit order: [I], direction: Direction, each_array: fn(edit Mover))
     fails Refusal {
@@ -14,6 +15,7 @@ pub fn arrays<I: IndexWord>(edit order: [I], direction: Direction, each_array: f
   size = order.size
   cycles.walk(
     size,
+    walkers.reach(size),
     direction,
     at => marks.visit(edit order, at),
     (a, b) => mover.swap(a, b, each_array),

@@ -5,6 +5,7 @@ import ./index_word { IndexWord }
 import ./marks
 import ./mover { Mover }
 import ./refusal { Refusal }
+import ./walkers
 
 // The fewest swaps that do what an order does. Using them needs no marks and no second check of the
 // order, so they can be shared between readers.
@@ -20,6 +21,7 @@ pub fn Swaps.of(order: [I]) -> Swaps<I> fails Refusal {
   var aside = marks.mark_aside(order), steps = List<(I, I)>()
   cycles.walk(
     order.size,
+    walkers.reach(order.size),
     :forward,
     at => marks.visit_aside(order, edit aside, at),
     (a, b) => steps.push((I.from_bits(u64(a)), I.from_bits(u64(b)))),

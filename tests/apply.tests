@@ -73,6 +73,10 @@ test "u16 indices work with a spare bit or without" {
   expect_plain_result(plain.shuffled(each(32_768, 32_769, 65_536), 1), u16)
 }
 
+test "a large order of any shape is applied and undone" {
+  expect_plain_result(plain.shaped(each(plain.Shape.all), 5000), u32)
+}
+
 test "an array of the wrong size is refused before any array changes" {
   size = each(0, 2, 4)
   var order = [2, 0, 1], right = [7, 8, 9], wrong = plain.identity(size), also_wrong = [5]

@@ -45,6 +45,31 @@ pub fn shuffled(size: Size, seed: Int) -> List<Int> {
   order
 }
 
+// Orders whose cycles are long or short, and whose links are near, far or both.
+pub type Shape =
+  | shuffled
+  | nearly_sorted
+  | mostly_sorted
+  | rotated
+  | strided
+  | reversed
+  | transposed
+
+pub fn shaped(shape: Shape, size: Size) -> List<Int> {
+  var order = identity(size), rng = random.new(size)
+  match shape {
+    :shuffled => rng.shuffle(edit order)
+    :nearly_sorted => for at in 0..size by 100 { rng.shuffle(edit order[at..min(at + 100, size)]) }
+    :mostly_sorted => for _ in 0..size / 10 { order.swap(rng.below(size), rng.below(size)) }
+    :rotated => order.rotate_left(1)
+    :strided => order.rotate_left(size / 100)
+    :reversed => order.reverse()
+    :transposed => order.sort_by_int(at => at % 50)
+  }
+
+  order
+}
+
 // Every list of this size whose entries are from -1 to the size, so one too far at each end.
 pub fn all_lists(size: Size) -> List<List<Int>> {
   var lists: List<List<Int>> = [[]]
@@ -53,4 +78,18 @@ pub fn all_lists(size: Size) -> List<List<Int>> {
   }
 
   lists
+}
+
+// Every permutation of this size.
+pub fn all_orders(size: Size) -> List<List<Int>> {
+  var orders: List<List<Int>> = [[]]
+  for index in 0..size {
+    orders = orders.flat_map(order => List.filled_by(index + 1, at => {
+      var longer = copy order
+      longer.insert(at, index)
+      longer
+    }))
+  }
+
+  orders
 }

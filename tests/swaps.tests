@@ -46,6 +46,10 @@ test "swaps do what their order does, every time" (seed: Int, size: u8) {
   expect_plain_result(plain.shuffled(Int(size) * 3, seed), u32)
 }
 
+test "a large order of any shape is split" {
+  expect_plain_result(plain.shaped(each(plain.Shape.all), 5000), u16)
+}
+
 const rotation: [u8] = [1, 2, 0]
 
 test "a constant order can be split, and used on one array" {

@@ -16,6 +16,7 @@ import ./core/mover
 import ./core/permute
 import ./core/refusal
 import ./core/swaps
+import ./core/walkers
 
 // The types that an order can be made of: u8 to u64, i8 to i32, and Int.
 pub trait IndexWord = index_word.IndexWord
@@ -60,7 +61,9 @@ pub fn undo_all<I: IndexWord>(edit order: [I], arrays: fn(edit Mover)) fails Ref
 }
 
 // Changes the order into its inverse, so that applying it does what undoing it did.
-pub fn invert<I: IndexWord>(edit order: [I]) fails Refusal { algebra.invert(edit order) }
+pub fn invert<I: IndexWord>(edit order: [I]) fails Refusal {
+  algebra.invert(edit order, walkers.reach(order.size))
+}
 
 // Changes `second` into the one order that does what applying `first` and then `second` did.
 //

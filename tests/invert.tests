@@ -20,6 +20,10 @@ test "bytes are inverted with a spare bit or without" (seed: Int, at: u8, index:
   expect_plain_result(order, u8)
 }
 
+test "a large order of any shape is inverted" {
+  expect_plain_result(plain.shaped(each(plain.Shape.all), each(5000, 40_000)), u16)
+}
+
 test "applying the inverse puts every item back" (seed: Int, given: List<Text>) {
   var order = plain.shuffled(given.size, seed), items = copy given
   reorder.apply(edit order, edit items)

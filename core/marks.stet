@@ -8,6 +8,8 @@ import bitset { BitSet }
 import ./index_word { IndexWord }
 import ./refusal { Refusal }
 
+const group_size = 8
+
 // Where an order's marks are.
 pub type Marks = in_place | aside(BitSet)
 
@@ -74,15 +76,26 @@ fn mark_in_place<I: IndexWord>(edit order: [I]) fails Refusal {
   require has_spare_bit(order)
 
   check_range(order)
-  for at in 0..order.size {
-    index = index_in(order[at])
-    if is_marked(order[index]) {
-      unmark_all(edit order)
-      fail :repeated(at)
-    }
-
-    order[index] = marked(order[index])
+  grouped = order.size - order.size % group_size
+  for at in 0..grouped by group_size {
+    // Reading a whole group first saves each read from waiting to see where the last write went.
+    var group = [0; group_size]
+    for k in 0..group_size { group[k] = index_in(order[at + k]) }
+    for k in 0..group_size { mark(edit order, group[k], at + k) }
   }
+
+  for at in grouped..order.size { mark(edit order, index_in(order[at]), at) }
+}
+
+// Marks the position that the index at `at` names. If that's a repeat, it restores the list.
+inline fn mark<I: IndexWord>(edit order: [I], index: Int, at: Int) fails Refusal {
+  entry = order[index]
+  if is_marked(entry) {
+    unmark_all(edit order)
+    fail :repeated(at)
+  }
+
+  order[index] = marked(entry)
 }
 
 fn unmark_all<I: IndexWord>(edit order: [I]) {

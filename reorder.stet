@@ -29,6 +29,9 @@ pub type WrongSize = refusal.WrongSize
 // Fails unless the list is a permutation. The other calls check their lists too, so there's no need
 // to call this first.
 pub fn check<I: IndexWord>(edit order: [I]) fails Refusal {
+  claim succeeds == marks.is_order(old order)
+  claim identical(order, old order)
+
   Marks.checked(edit order).clear(edit order)
 }
 

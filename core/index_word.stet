@@ -10,6 +10,26 @@ pub trait IndexWord: Plain {
 
   // The value that has as many of these low bits as the type holds.
   from_bits(bits: u64) -> Self
+
+  // These three use the top bit as a mark. Their claims are proved for each type below, and are all
+  // that other proofs know about bits.
+  internal is_marked(self) -> Bool {
+    claim result == (@bits() >= Self.top_bit)
+
+    (@bits() & Self.top_bit) != 0
+  }
+
+  internal unmarked(self) -> Self {
+    claim if @is_marked() { not result.is_marked() } else { identical(result, self) }
+
+    Self.from_bits(@bits() & (Self.top_bit - 1))
+  }
+
+  internal marked(self) -> Self {
+    claim result.is_marked() and identical(result.unmarked(), @unmarked())
+
+    Self.from_bits(@bits() | Self.top_bit)
+  }
 }
 
 pub u8 is IndexWord {

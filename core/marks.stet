@@ -16,6 +16,10 @@ pub type Marks = in_place | aside(BitSet)
 // Checks a list. A permutation is left with every position marked, so the caller has to visit them
 // all, or else call `clear`. Any other list is left as it was.
 pub fn Marks.checked<I: IndexWord>(edit order: [I]) -> Marks fails Refusal {
+  claim succeeds == is_order(old order)
+  claim if fails or result is :aside(_) { identical(order, old order) }
+  claim if succeeds and result is :in_place { has_same_indices(order, old order) }
+
   if not has_spare_bit(order) { return :aside(mark_aside(order)) }
   mark_in_place(edit order)
   :in_place
@@ -27,8 +31,8 @@ pub inline fn Marks.visit<I: IndexWord>(edit self, edit order: [I], at: Int) -> 
   if edit self is :aside(aside) { return visit_aside(order, edit aside, at) }
 
   entry = order[at]
-  if not is_marked(entry) { return none }
-  order[at] = unmarked(entry)
+  if not entry.is_marked() { return none }
+  order[at] = entry.unmarked()
   order.prefetch(index_in(entry))
   index_in(entry)
 }
@@ -58,15 +62,13 @@ pub fn Marks.clear<I: IndexWord>(take self, edit order: [I]) {
 
 fn has_spare_bit<I: IndexWord>(order: [I]) -> Bool { u64(order.size) <= I.top_bit }
 
-fn is_marked<I: IndexWord>(entry: I) -> Bool { (entry.bits() & I.top_bit) != 0 }
-fn marked<I: IndexWord>(entry: I) -> I { I.from_bits(entry.bits() | I.top_bit) }
-fn unmarked<I: IndexWord>(entry: I) -> I { I.from_bits(entry.bits() & (I.top_bit - 1)) }
-
 // The index in an entry whose top bit is borrowed.
-fn index_in<I: IndexWord>(entry: I) -> Int { Int(entry.bits() & (I.top_bit - 1)) }
+fn index_in<I: IndexWord>(entry: I) -> Int { Int(entry.unmarked().bits()) }
 
 // This has to pass before any bit is borrowed, or a bad index's top bit would be taken for a mark.
 fn check_range<I: IndexWord>(order: [I]) fails Refusal {
+  claim succeeds == is_in_range(order)
+
   if order.find_where(entry => entry.bits() >= u64(order.size)) is some(at) {
     fail :out_of_range(at)
   }
@@ -74,39 +76,60 @@ fn check_range<I: IndexWord>(order: [I]) fails Refusal {
 
 fn mark_in_place<I: IndexWord>(edit order: [I]) fails Refusal {
   require has_spare_bit(order)
+  claim succeeds == is_order(old order)
+  claim if fails { identical(order, old order) } else { has_same_indices(order, old order) }
 
   check_range(order)
   grouped = order.size - order.size % group_size
-  for at in 0..grouped by group_size {
+  for number in 0..order.size / group_size {
+    invariant is_marked_up_to(order, old order, number * group_size)
+
+    at = number * group_size
+
     // Reading a whole group first saves each read from waiting to see where the last write went.
     var group = [0; group_size]
     for k in 0..group_size { group[k] = index_in(order[at + k]) }
-    for k in 0..group_size { mark(edit order, group[k], at + k) }
+    for k in 0..group_size {
+      invariant is_marked_up_to(order, old order, at + k)
+
+      mark(edit order, group[k], at + k)
+    }
   }
 
-  for at in grouped..order.size { mark(edit order, index_in(order[at]), at) }
+  for at in grouped..order.size {
+    invariant is_marked_up_to(order, old order, at)
+
+    mark(edit order, index_in(order[at]), at)
+  }
 }
 
 // Marks the position that the index at `at` names. If that's a repeat, it restores the list.
 inline fn mark<I: IndexWord>(edit order: [I], index: Int, at: Int) fails Refusal {
   entry = order[index]
-  if is_marked(entry) {
+  if entry.is_marked() {
     unmark_all(edit order)
     fail :repeated(at)
   }
 
-  order[index] = marked(entry)
+  order[index] = entry.marked()
 }
 
 fn unmark_all<I: IndexWord>(edit order: [I]) {
-  for edit entry in order { entry = unmarked(entry) }
+  claim has_same_indices(old order, order)
+
+  for edit entry in order { entry = entry.unmarked() }
 }
 
 // Checks the list without writing to it, and returns a mark for each of its positions.
 pub fn mark_aside<I: IndexWord>(order: [I]) -> BitSet fails Refusal {
+  claim succeeds == is_order(order)
+
   check_range(order)
   var marks = BitSet.of_words(List.filled(order.size.ceil_div(64), u64(0)))
   for at, entry in order {
+    invariant is_distinct_up_to(order, at)
+    invariant every index: Int { marks.has(index) == is_named_before(order, at, index) }
+
     if not marks.add(Int(entry.bits())) { fail :repeated(at) }
   }
 
@@ -119,4 +142,38 @@ pub inline fn visit_aside<I: IndexWord>(order: [I], edit marks: BitSet, at: Int)
   index = Int(order[at].bits())
   order.prefetch(index)
   index
+}
+
+// The claims above are written in these terms.
+
+// No index is out of range, and none is repeated.
+pub spec fn is_order<I: IndexWord>(order: [I]) -> Bool {
+  is_in_range(order) and is_distinct_up_to(order, order.size)
+}
+
+spec fn is_in_range<I: IndexWord>(order: [I]) -> Bool {
+  every entry in order { entry.bits() < order.size }
+}
+
+spec fn is_distinct_up_to<I: IndexWord>(order: [I], end: Int) -> Bool {
+  every i in 0..end {
+    every j in 0..i { order[i].bits() != order[j].bits() }
+  }
+}
+
+spec fn is_named_before<I: IndexWord>(order: [I], end: Int, index: Int) -> Bool {
+  any at in 0..end { order[at].bits() == index }
+}
+
+spec fn has_same_indices<I: IndexWord>(order: [I], given: [I]) -> Bool {
+  order.size == given.size
+    and every at in 0..order.size { identical(order[at].unmarked(), given[at]) }
+}
+
+spec fn is_marked_up_to<I: IndexWord>(order: [I], given: [I], end: Int) -> Bool {
+  has_same_indices(order, given)
+    and is_distinct_up_to(given, end)
+    and every index in 0..order.size {
+      order[index].is_marked() == is_named_before(given, end, index)
+    }
 }

@@ -1,7 +1,8 @@
-// This file is only here for its proofs. Generic code is proved for the types that it's called
-// with, so these functions call it with each one.
+// This file is only here for its proofs. Code that takes a type or a closure is proved for the ones
+// that it's called with, so these functions call it as a user would.
 
-import ./reorder { IndexWord }
+import ./core/marks { is_order }
+import ./reorder { IndexWord, Mover, Swaps }
 
 // What `check` calls an index is the entry's own value, and a negative one is never in range.
 pub proof fn bits_are_values(a: u8, b: u16, c: u32, d: u64, e: i8, f: i16, g: i32, h: Int) {
@@ -24,4 +25,67 @@ pub fn use_every_index_type() {
   use_every_call(List<Int>())
 }
 
-fn use_every_call<I: IndexWord>(take order: List<I>) { reorder.check(edit order) }
+fn use_every_call<I: IndexWord>(take order: List<I>) {
+  var items = List<Text>()
+  reorder.check(edit order)
+  reorder.apply(edit order, edit items)
+  reorder.undo(edit order, edit items)
+  reorder.invert(edit order)
+  _ = Swaps.of(order)
+}
+
+// The four calls that move several arrays.
+pub type Call = apply | undo | apply_swaps | undo_swaps
+
+fn make_call(call: Call, edit order: [u32], arrays: fn(edit Mover)) {
+  match call {
+    :apply => reorder.apply_all(edit order, arrays)
+    :undo => reorder.undo_all(edit order, arrays)
+    :apply_swaps => Swaps.of(order).apply_all(arrays)
+    :undo_swaps => Swaps.of(order).undo_all(arrays)
+  }
+}
+
+// A bad order or an array of the wrong size is refused with nothing changed, and nothing else is.
+pub fn refuse_first(call: Call, edit order: [u32], edit names: [Text], edit prices: [Int]) {
+  claim succeeds == (is_order(old order) and names.size == order.size and prices.size == order.size)
+  claim if fails {
+    order == old order and names == old names and prices == old prices
+  }
+
+  make_call(call, edit order, (edit arrays) => {
+    arrays.move(edit names)
+    arrays.move(edit prices)
+  })
+}
+
+// No row is split up, lost or duplicated. `rows` numbers them, to say where each one came from.
+pub fn keep_rows(
+  call: Call,
+  edit order: [u32],
+  edit rows: [Int],
+  edit names: [Text],
+  edit prices: [Int],
+) {
+  proved require names.size == rows.size and prices.size == rows.size
+  proved require every at, row in rows { row == at }
+  claim is_permutation(rows, old rows)
+  claim follows(rows, names, old names) and follows(rows, prices, old prices)
+
+  spec given_rows = rows
+  spec given_names = names
+  spec given_prices = prices
+  make_call(call, edit order, (edit arrays) => {
+    invariant is_permutation(rows, given_rows)
+    invariant follows(rows, names, given_names) and follows(rows, prices, given_prices)
+
+    arrays.move(edit rows)
+    arrays.move(edit names)
+    arrays.move(edit prices)
+  })
+}
+
+// Each item is the one that its row had to begin with.
+spec fn follows<T: Exact>(rows: [Int], items: [T], given: [T]) -> Bool {
+  every at, row in rows { 0 <= row < given.size and identical(items[at], given[row]) }
+}

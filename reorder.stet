@@ -37,6 +37,9 @@ pub fn check<I: IndexWord>(edit order: [I]) fails Refusal {
 
 // Reorders one array, so that position i gets the item that was at `order[i]`.
 pub fn apply<I: IndexWord, T: Any>(edit order: [I], edit items: [T]) fails Refusal {
+  claim succeeds == (marks.is_order(old order) and items.size == order.size)
+  claim if fails { identical(order, old order) and identical(items, old items) }
+
   apply_all(edit order, (edit arrays) => arrays.move(edit items))
 }
 
@@ -55,6 +58,9 @@ pub fn apply_all<I: IndexWord>(edit order: [I], arrays: fn(edit Mover)) fails Re
 
 // Reverses `apply`, so that the item at position i goes to `order[i]`.
 pub fn undo<I: IndexWord, T: Any>(edit order: [I], edit items: [T]) fails Refusal {
+  claim succeeds == (marks.is_order(old order) and items.size == order.size)
+  claim if fails { identical(order, old order) and identical(items, old items) }
+
   undo_all(edit order, (edit arrays) => arrays.move(edit items))
 }
 
@@ -65,6 +71,9 @@ pub fn undo_all<I: IndexWord>(edit order: [I], arrays: fn(edit Mover)) fails Ref
 
 // Changes the order into its inverse, so that applying it does what undoing it did.
 pub fn invert<I: IndexWord>(edit order: [I]) fails Refusal {
+  claim succeeds == marks.is_order(old order)
+  claim if fails { identical(order, old order) }
+
   algebra.invert(edit order, walkers.reach(order.size))
 }
 

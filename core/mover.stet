@@ -21,12 +21,26 @@ pub type Mover {
 
 // Has this array reordered along with the others.
 pub fn Mover.move<T: Any>(edit self, edit items: [T]) {
+  // Where an item goes depends on the batch alone, so it's the same in every array.
+  claim every at in 0..items.size { identical(items[at], (old items)[source(@batch(), at)]) }
+  claim every at in 0..items.size { 0 <= source(@batch(), at) < items.size }
+  claim is_permutation(items, old items)
+
   if @swap_count == 0 { return @measure(items.size) }
   if items.size != @size {
     panic("an array's size changed while it was being reordered")
   }
 
-  for (a, b) in @swaps[..@swap_count] { items.swap(a, b) }
+  for done, (a, b) in @swaps[..@swap_count] {
+    invariant every at in 0..items.size {
+      0 <= source(@swaps[..done], at) < items.size
+        and identical(items[at], (old items)[source(@swaps[..done], at)])
+    }
+
+    invariant is_permutation(items, old items)
+
+    items.swap(a, b)
+  }
 }
 
 fn Mover.measure(edit self, size: Size) {
@@ -55,4 +69,12 @@ internal inline fn Mover.swap(edit self, a: Int, b: Int, arrays: fn(edit Mover))
 internal fn Mover.flush(edit self, arrays: fn(edit Mover)) {
   if @swap_count > 0 { arrays(edit self) }
   @swap_count = 0
+}
+
+spec fn Mover.batch(self) -> [(Int, Int)] { @swaps[..@swap_count] }
+
+// Where the item that ends up at a position was before these swaps.
+spec fn source(swaps: [(Int, Int)], at: Int) -> Int {
+  (a, b) = swaps.last() else return at
+  source(swaps[..swaps.size - 1], if at == a { b } else if at == b { a } else { at })
 }

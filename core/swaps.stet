@@ -18,6 +18,9 @@ pub type Swaps<I: IndexWord> {
 
 // Checks an order and splits it. The order is only read, so this keeps its marks aside.
 pub fn Swaps.of(order: [I]) -> Swaps<I> fails Refusal {
+  claim succeeds == marks.is_order(order)
+  claim if succeeds { result.size == order.size }
+
   var aside = marks.mark_aside(order), steps = List<(I, I)>()
   cycles.walk(
     order.size,

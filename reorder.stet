@@ -39,6 +39,7 @@ pub fn check<I: IndexWord>(edit order: [I]) fails Refusal {
 pub fn apply<I: IndexWord, T: Any>(edit order: [I], edit items: [T]) fails Refusal {
   claim succeeds == (marks.is_order(old order) and items.size == order.size)
   claim if fails { identical(order, old order) and identical(items, old items) }
+  tested claim if succeeds { is_gathered(items, old items, order) }
 
   apply_all(edit order, (edit arrays) => arrays.move(edit items))
 }
@@ -53,6 +54,8 @@ pub fn apply<I: IndexWord, T: Any>(edit order: [I], edit items: [T]) fails Refus
 // The closure is called many times. It has to move the same arrays every time, each of them once,
 // and should do nothing else.
 pub fn apply_all<I: IndexWord>(edit order: [I], arrays: fn(edit Mover)) fails Refusal {
+  tested claim identical(order, old order)
+
   permute.arrays(edit order, :forward, arrays)
 }
 
@@ -60,12 +63,15 @@ pub fn apply_all<I: IndexWord>(edit order: [I], arrays: fn(edit Mover)) fails Re
 pub fn undo<I: IndexWord, T: Any>(edit order: [I], edit items: [T]) fails Refusal {
   claim succeeds == (marks.is_order(old order) and items.size == order.size)
   claim if fails { identical(order, old order) and identical(items, old items) }
+  tested claim if succeeds { is_gathered(old items, items, order) }
 
   undo_all(edit order, (edit arrays) => arrays.move(edit items))
 }
 
 // Reverses `apply_all`, and takes the same kind of closure.
 pub fn undo_all<I: IndexWord>(edit order: [I], arrays: fn(edit Mover)) fails Refusal {
+  tested claim identical(order, old order)
+
   permute.arrays(edit order, :backward, arrays)
 }
 
@@ -73,6 +79,9 @@ pub fn undo_all<I: IndexWord>(edit order: [I], arrays: fn(edit Mover)) fails Ref
 pub fn invert<I: IndexWord>(edit order: [I]) fails Refusal {
   claim succeeds == marks.is_order(old order)
   claim if fails { identical(order, old order) }
+  tested claim if succeeds {
+    every at, entry in old order { order[Int(entry.bits())].bits() == at }
+  }
 
   algebra.invert(edit order, walkers.reach(order.size))
 }
@@ -81,5 +90,13 @@ pub fn invert<I: IndexWord>(edit order: [I]) fails Refusal {
 //
 // Both have to be permutations of the same size. If neither is one, the refusal is about `second`.
 pub fn compose<I: IndexWord>(first: [I], edit second: [I]) fails Refusal {
+  tested claim if succeeds { is_gathered(second, first, old second) }
+  tested claim if fails { identical(second, old second) }
+
   algebra.compose(first, edit second)
+}
+
+// Each item of `after` is the item of `before` that the order names for its position.
+spec fn is_gathered<T: Any, I: IndexWord>(after: [T], before: [T], order: [I]) -> Bool {
+  every at, entry in order { identical(after[at], before[Int(entry.bits())]) }
 }

@@ -1,6 +1,7 @@
 // This file is only here for its proofs. Code that takes a type or a closure is proved for the ones
 // that it's called with, so these functions call it as a user would.
 
+import cost
 import ./core/marks { is_order }
 import ./reorder { IndexWord, Mover, Swaps }
 
@@ -88,4 +89,18 @@ pub fn keep_rows(
 // Each item is the one that its row had to begin with.
 spec fn follows<T: Exact>(rows: [Int], items: [T], given: [T]) -> Bool {
   every at, row in rows { 0 <= row < given.size and identical(items[at], given[row]) }
+}
+
+// While the indices have a spare bit, no call takes memory from the heap, even to move Texts.
+pub fn use_no_memory(edit order: [u32], other: [u32], swaps: Swaps<u32>, edit names: [Text]) {
+  proved require order.size <= 1 << 31
+  claim cost.memory() == 0
+
+  reorder.check(edit order)
+  reorder.apply(edit order, edit names)
+  reorder.undo(edit order, edit names)
+  swaps.apply(edit names)
+  swaps.undo(edit names)
+  reorder.invert(edit order)
+  reorder.compose(other, edit order)
 }

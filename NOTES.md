@@ -19,3 +19,12 @@
    time that I use them.
 6. My items are never copied, and reordering takes no memory from the heap while the indices have a
    spare bit.
+
+## Other rules
+- If a call has several faults, a wrong size is reported first, then the first index that's out of
+  range, and then the first index that repeats an earlier one. `compose` looks at `second` before
+  `first`, and its refusal doesn't say which list it's about.
+- An empty list is a valid order, for empty arrays.
+- A closure that resizes an array partway through a call panics, and the list may then still hold
+  marks. One that moves an array twice isn't noticed, and leaves that array in the wrong order.
+- The same order always gives the same swap steps, but which ones isn't promised between versions.

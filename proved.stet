@@ -92,15 +92,16 @@ spec fn follows<T: Exact>(rows: [Int], items: [T], given: [T]) -> Bool {
 }
 
 // While the indices have a spare bit, no call takes memory from the heap, even to move Texts.
+// Refusals are passed over, so that a bad order reaches every call too.
 pub fn use_no_memory(edit order: [u32], other: [u32], swaps: Swaps<u32>, edit names: [Text]) {
   proved require order.size <= 1 << 31
   claim cost.memory() == 0
 
-  reorder.check(edit order)
-  reorder.apply(edit order, edit names)
-  reorder.undo(edit order, edit names)
-  swaps.apply(edit names)
-  swaps.undo(edit names)
-  reorder.invert(edit order)
-  reorder.compose(other, edit order)
+  reorder.check(edit order) catch _ {}
+  reorder.apply(edit order, edit names) catch _ {}
+  reorder.undo(edit order, edit names) catch _ {}
+  swaps.apply(edit names) catch _ {}
+  swaps.undo(edit names) catch _ {}
+  reorder.invert(edit order) catch _ {}
+  reorder.compose(other, edit order) catch _ {}
 }

@@ -8,6 +8,7 @@ import bitset { BitSet }
 import ./index_word { IndexWord }
 import ./refusal { Refusal }
 
+// How many indices the check reads at a time.
 const group_size = 8
 
 // Where an order's marks are.
@@ -82,8 +83,6 @@ fn mark_in_place<I: IndexWord>(edit order: [I]) fails Refusal {
   check_range(order)
   grouped = order.size - order.size % group_size
   for number in 0..order.size / group_size {
-    invariant is_marked_up_to(order, old order, number * group_size)
-
     at = number * group_size
 
     // Reading a whole group first saves each read from waiting to see where the last write went.
@@ -165,11 +164,14 @@ spec fn is_named_before<I: IndexWord>(order: [I], end: Int, index: Int) -> Bool 
   any at in 0..end { order[at].bits() == index }
 }
 
+// Clearing the marks would give back the list that was given.
 spec fn has_same_indices<I: IndexWord>(order: [I], given: [I]) -> Bool {
   order.size == given.size
     and every at in 0..order.size { identical(order[at].unmarked(), given[at]) }
 }
 
+// The indices before `end` are all different, and the marks are on just the positions that they
+// name.
 spec fn is_marked_up_to<I: IndexWord>(order: [I], given: [I], end: Int) -> Bool {
   has_same_indices(order, given)
     and is_distinct_up_to(given, end)

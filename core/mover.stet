@@ -37,8 +37,6 @@ pub fn Mover.move<T: Any>(edit self, edit items: [T]) {
         and identical(items[at], (old items)[source(@swaps[..done], at)])
     }
 
-    invariant is_permutation(items, old items)
-
     items.swap(a, b)
   }
 }

@@ -1,7 +1,6 @@
 // This file is only here for its proofs. Code that takes a type or a closure is proved for the ones
 // that it's called with, so these functions call it as a user would.
 
-import cost
 import ./core/marks { is_order }
 import ./reorder { IndexWord, Mover, Swaps }
 
@@ -91,17 +90,10 @@ spec fn follows<T: Exact>(rows: [Int], items: [T], given: [T]) -> Bool {
   every at, row in rows { 0 <= row < given.size and identical(items[at], given[row]) }
 }
 
-// While the indices have a spare bit, no call takes memory from the heap, even to move Texts.
-// Refusals are passed over, so that a bad order reaches every call too.
-pub fn use_no_memory(edit order: [u32], other: [u32], swaps: Swaps<u32>, edit names: [Text]) {
-  proved require order.size <= 1 << 31
-  claim cost.memory() == 0
+// Using swaps takes no memory from the heap, even to move Texts.
+pub fn replay_swaps(swaps: Swaps<u32>, edit names: [Text]) {
+  claim never allocates
 
-  reorder.check(edit order) catch _ {}
-  reorder.apply(edit order, edit names) catch _ {}
-  reorder.undo(edit order, edit names) catch _ {}
-  swaps.apply(edit names) catch _ {}
-  swaps.undo(edit names) catch _ {}
-  reorder.invert(edit order) catch _ {}
-  reorder.compose(other, edit order) catch _ {}
+  swaps.apply(edit names)
+  swaps.undo(edit names)
 }

@@ -77,6 +77,7 @@ fn check_range<I: IndexWord>(order: [I]) fails Refusal {
 
 fn mark_in_place<I: IndexWord>(edit order: [I]) fails Refusal {
   require has_spare_bit(order)
+  claim never allocates
   claim succeeds == is_order(old order)
   claim if fails { identical(order, old order) } else { has_same_indices(order, old order) }
 

@@ -14,6 +14,14 @@ spec fn keeps(value: Int, bits: Int) -> Bool {
   if value >= 0 { bits == value } else { bits >= 1 << 63 }
 }
 
+// A list has a spare bit unless its last index needs the type's highest one.
+pub proof fn top_bits_are_highest() {
+  claim u8.top_bit == 1 << 7 and u16.top_bit == 1 << 15
+  claim u32.top_bit == 1 << 31 and u64.top_bit == 1 << 63
+  claim i8.top_bit == 1 << 7 and i16.top_bit == 1 << 15
+  claim i32.top_bit == 1 << 31 and Int.top_bit == 1 << 63
+}
+
 pub fn use_every_index_type() {
   use_every_call(List<u8>())
   use_every_call(List<u16>())

@@ -21,6 +21,9 @@ pub fn Marks.checked<I: IndexWord>(edit order: [I]) -> Marks fails Refusal {
   claim if fails or result is :aside(_) { identical(order, old order) }
   claim if succeeds and result is :in_place { has_same_indices(order, old order) }
 
+  // The marks only go on the heap if an index needs the top bit.
+  claim if succeeds { (result is :in_place) == (order.size <= I.top_bit) }
+
   if not has_spare_bit(order) { return :aside(mark_aside(order)) }
   mark_in_place(edit order)
   :in_place

@@ -25,6 +25,7 @@
   range, and then the first index that repeats an earlier one. `compose` looks at `second` before
   `first`, and its refusal doesn't say which list it's about.
 - An empty list is a valid order, for empty arrays.
-- A closure that resizes an array partway through a call panics, and the list may then still hold
-  marks. One that moves an array twice isn't noticed, and leaves that array in the wrong order.
+- A closure that resizes an array partway through a call panics, and so does one that names more or
+  fewer arrays than at first. The list may then still hold marks, and the arrays be half moved. One
+  that moves an array twice isn't noticed, and leaves that array in the wrong order.
 - The same order always gives the same swap steps, but which ones isn't promised between versions.

@@ -8,13 +8,16 @@ import ./refusal { Refusal, WrongSize }
 
 const batch_size = 128
 
-// Moves the items of each array that it's given.
-pub type Mover {
+// Moves the items of each array that it's given. It can't be copied, since an array that was given
+// to a copy would be neither measured nor counted.
+pub unique type Mover {
   // The size that every array must have.
   size: Size,
   swaps: [(Int, Int); batch_size] = [(0, 0); batch_size],
   swap_count: Int = 0,
-  // These two are only used while the arrays are measured, which is when there are no swaps.
+  // How many arrays this call of the closure has named so far.
+  arrays_named: Int = 0,
+  // These two are set while the arrays are measured, which is when there are no swaps.
   arrays_measured: Int = 0,
   refusal: Refusal? = none,
 } where 0 <= swap_count <= batch_size
@@ -31,6 +34,8 @@ pub fn Mover.move<T: Any>(edit self, edit items: [T]) {
     panic("an array's size changed while it was being reordered")
   }
 
+  if @arrays_named == @arrays_measured { panic("the closure named more arrays than at first") }
+  @arrays_named += 1
   for done, (a, b) in @swaps[..@swap_count] {
     invariant every at in 0..items.size {
       0 <= source(@swaps[..done], at) < items.size
@@ -65,7 +70,10 @@ internal inline fn Mover.swap(edit self, a: Int, b: Int, arrays: fn(edit Mover))
 }
 
 internal fn Mover.flush(edit self, arrays: fn(edit Mover)) {
-  if @swap_count > 0 { arrays(edit self) }
+  if @swap_count == 0 { return }
+  @arrays_named = 0
+  arrays(edit self)
+  if @arrays_named != @arrays_measured { panic("the closure named fewer arrays than at first") }
   @swap_count = 0
 }
 

@@ -1,6 +1,4 @@
 import reorder { IndexWord, Refusal, WrongSize }
-import sim
-import tasks
 import ./plain
 
 // Applies the list to three arrays of different types, and expects what the plain version gives.
@@ -101,17 +99,6 @@ test "a wrong size is refused even if nothing would move" {
 
   expect "{Refusal.wrong_size(WrongSize { array: 0, size: 1, expected: 2 })}"
     == "array 0 has size 1, not 2"
-}
-
-test "a closure that resizes an array is stopped" {
-  sim.allow_panics(1)
-  expect tasks.isolated(() => {
-    var order = [1, 0], items: List<Int> = [7, 8]
-    reorder.apply_all(edit order, (edit arrays) => {
-      arrays.move(edit items)
-      items.push(9)
-    })
-  }) fails tasks.StopReport { .. }
 }
 
 test "a part of an array can be reordered, as can a list of arrays" {

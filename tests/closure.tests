@@ -1,0 +1,73 @@
+// Slips in the closure that names the arrays. By the time that one shows, some arrays have changed,
+// so it's a panic and not a refusal.
+
+import reorder { Mover, Swaps }
+import runtime
+import sim
+import tasks
+import ./plain
+
+type Call = apply | undo | apply_swaps | undo_swaps
+
+// Rotating this many rows takes two whole batches of swaps, and a part of a third.
+const size = 300
+
+fn make_call(call: Call, arrays: fn(edit Mover)) {
+  var order = plain.shaped(:rotated, size)
+  match call {
+    :apply => reorder.apply_all(edit order, arrays)
+    :undo => reorder.undo_all(edit order, arrays)
+    :apply_swaps => Swaps.of(order).apply_all(arrays)
+    :undo_swaps => Swaps.of(order).undo_all(arrays)
+  }
+}
+
+// The closure's call number `slip` names `then` arrays, and all of its others name `usually`.
+fn name_arrays(call: Call, usually: Size, slip: Int, then: Size) {
+  var columns = List.filled(3, plain.identity(size)), calls = 0
+  make_call(call, (edit arrays) => {
+    for edit column in columns[..if calls == slip { then } else { usually }] {
+      arrays.move(edit column)
+    }
+
+    calls += 1
+  })
+}
+
+fn expect_panic<E: Copy>(message: Str, work: concurrent fn() fails E) {
+  sim.allow_panics(1)
+  expect tasks.isolated(work) fails tasks.StopReport { .. }
+  expect runtime.last_stop() is some(stop) and stop.message == message
+}
+
+test "a closure that resizes an array is stopped" {
+  call = each(Call.all)
+  expect_panic("an array's size changed while it was being reordered", () => {
+    var items = plain.identity(size)
+    make_call(call, (edit arrays) => {
+      arrays.move(edit items)
+      items.push(9)
+    })
+  })
+}
+
+test "a closure that leaves an array out of any batch is stopped" {
+  (call, slip, then) = (each(Call.all), each(1..=3), each(0, 1))
+  expect_panic(
+    "the closure named fewer arrays than at first",
+    () => name_arrays(call, 2, slip, then),
+  )
+}
+
+test "a closure that adds an array to any batch is stopped" {
+  (call, slip, usually) = (each(Call.all), each(1..=3), each(0, 2))
+  expect_panic(
+    "the closure named more arrays than at first",
+    () => name_arrays(call, usually, slip, 3),
+  )
+}
+
+test "a closure may name any number of arrays, if it's the same each time" {
+  count = each(0..=3)
+  expect name_arrays(each(Call.all), count, 1, count) succeeds
+}

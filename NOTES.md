@@ -1,6 +1,11 @@
 # Notes
 
 ## Open questions about the spec
+- **Should a closure be limited to one call?** One that names an array in two separate calls moves
+  it twice, which splits its rows, and the call succeeds. A slice has no address, and its items may
+  have no `==`, so this can't be seen at run time. Within one call, such as `move_three`, the
+  compiler refuses it. Refusing a second call would rule it out altogether, but would break today's
+  callers and allow only four arrays, so several calls are still accepted.
 - **Which way does a list read?** The spec doesn't say. Here `order[i]` is the position that the
   item for position `i` comes from, which is what `sorted_indexes` returns. `undo` reads a list the
   other way, as the position that item `i` goes to.
@@ -26,6 +31,5 @@
   `first`, and its refusal doesn't say which list it's about.
 - An empty list is a valid order, for empty arrays.
 - A closure that resizes an array partway through a call panics, and so does one that names more or
-  fewer arrays than at first. The list may then still hold marks, and the arrays be half moved. One
-  that moves an array twice isn't noticed, and leaves that array in the wrong order.
+  fewer arrays than at first. The list may then still hold marks, and the arrays be half moved.
 - The same order always gives the same swap steps, but which ones isn't promised between versions.

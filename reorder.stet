@@ -46,13 +46,11 @@ pub fn apply<I: IndexWord, T: Any>(edit order: [I], edit items: [T]) fails Refus
 
 // Reorders several arrays together. They're all measured before any of them changes.
 //
-//     reorder.apply_all(edit order, (edit arrays) => {
-//       arrays.move(edit names)
-//       arrays.move(edit prices)
-//     })
+//     reorder.apply_all(edit order, (edit arrays) => arrays.move_two(edit names, edit prices))
 //
 // The closure is called many times. It has to move the same arrays every time, each of them once,
-// and should do nothing else.
+// and should do nothing else. If it's a single call of `move_two`, `move_three` or `move_four`, the
+// compiler sees that no array is there twice. For more arrays, make several calls, or use `move`.
 pub fn apply_all<I: IndexWord>(edit order: [I], arrays: fn(edit Mover)) fails Refusal {
   tested claim identical(order, old order)
 

@@ -23,6 +23,9 @@ pub unique type Mover {
 } where 0 <= swap_count <= batch_size
 
 // Has this array reordered along with the others.
+//
+// Careful: nothing can tell at run time that two calls name the same array, which is then moved
+// twice and loses its rows. To rule that out, name all the arrays in one of the calls below.
 pub fn Mover.move<T: Any>(edit self, edit items: [T]) {
   // Where an item goes depends on the batch alone, so it's the same in every array.
   claim every at in 0..items.size { identical(items[at], (old items)[source(@batch(), at)]) }
@@ -44,6 +47,30 @@ pub fn Mover.move<T: Any>(edit self, edit items: [T]) {
 
     items.swap(a, b)
   }
+}
+
+// Like a `move` of each array in turn, but naming the same one twice doesn't compile.
+pub fn Mover.move_two<A: Any, B: Any>(edit self, edit a: [A], edit b: [B]) {
+  @move(edit a)
+  @move(edit b)
+}
+
+// Like `move_two`, for three arrays.
+pub fn Mover.move_three<A: Any, B: Any, C: Any>(edit self, edit a: [A], edit b: [B], edit c: [C]) {
+  @move_two(edit a, edit b)
+  @move(edit c)
+}
+
+// Like `move_two`, for four arrays.
+pub fn Mover.move_four<A: Any, B: Any, C: Any, D: Any>(
+  edit self,
+  edit a: [A],
+  edit b: [B],
+  edit c: [C],
+  edit d: [D],
+) {
+  @move_two(edit a, edit b)
+  @move_two(edit c, edit d)
 }
 
 fn Mover.measure(edit self, size: Size) {

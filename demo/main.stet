@@ -6,9 +6,7 @@ type Stock { names: List<Text>, prices: List<Int>, dates: List<Text> }
 
 // The one place that lists the arrays, so no call can leave one out.
 fn Stock.move(edit self, edit arrays: Mover) {
-  arrays.move(edit @names)
-  arrays.move(edit @prices)
-  arrays.move(edit @dates)
+  arrays.move_three(edit @names, edit @prices, edit @dates)
 }
 
 fn Stock.print(self, title: Str) {

@@ -89,6 +89,41 @@ test "an array of the wrong size is refused before any array changes" {
   expect order == [2, 0, 1] and right == [7, 8, 9] and wrong == plain.identity(size)
 }
 
+test "several arrays can be named in one call" {
+  var order = [1, 2, 0]
+  var a = [0, 1, 2]
+  var b = ['a', 'b', 'c']
+  var c = [0.0, 0.5, 1.0]
+  var d = [true, false, false]
+  reorder.apply_all(edit order, (edit arrays) => arrays.move_four(edit a, edit b, edit c, edit d))
+  expect a == [1, 2, 0]
+    and b == ['b', 'c', 'a']
+    and c == [0.5, 1.0, 0.0]
+    and d == [false, false, true]
+  reorder.undo_all(edit order, (edit arrays) => arrays.move_three(edit a, edit b, edit c))
+  expect a == [0, 1, 2] and b == ['a', 'b', 'c'] and c == [0.0, 0.5, 1.0]
+  reorder.apply_all(edit order, (edit arrays) => arrays.move_two(edit a, edit b))
+  expect a == [1, 2, 0] and b == ['b', 'c', 'a']
+}
+
+test "arrays that are named in one call are counted from left to right" {
+  wrong = each(0..4)
+  var order = [1, 0], sizes = [2; 4]
+  sizes[wrong] = 3
+  var a = plain.identity(sizes[0]), b = plain.identity(sizes[1])
+  var c = plain.identity(sizes[2]), d = plain.identity(sizes[3])
+  var refusal: Refusal? = none
+  reorder.apply_all(
+    edit order,
+    (edit arrays) => arrays.move_four(edit a, edit b, edit c, edit d),
+  ) catch found {
+    refusal = found
+  }
+
+  expect refusal == :wrong_size(WrongSize { array: wrong, size: 3, expected: 2 })
+  expect [a, b, c, d].all(items => items.is_sorted())
+}
+
 test "a wrong size is refused even if nothing would move" {
   var order = List<u32>(), items = [1]
   expect reorder.apply(edit order, edit items) fails :wrong_size(WrongSize {

@@ -1,0 +1,37 @@
+#!/bin/sh
+# Closures that would split rows, and that the compiler has to refuse.
+set -eu
+mkdir -p tmp
+trap 'rm -f tmp/misuse.stet' EXIT
+
+# Checks a program whose closure has this body.
+check() {
+  cat > tmp/misuse.stet <<END
+import reorder
+
+fn main() {
+  var order = [1, 2, 0], ids = [0, 1, 2], names = ['a', 'b', 'c'], days = [4, 5, 6], ages = [7, 8, 9]
+  reorder.apply_all(edit order, (edit arrays) => {
+    $1
+  })
+}
+END
+  stet check tmp/misuse.stet 2>&1
+}
+
+expect_error() {
+  if report=$(check "$2"); then
+    echo "this was accepted: $2"
+    exit 1
+  fi
+  case $report in
+    *"error: $1:"*) ;;
+    *) echo "this wasn't refused as $1: $2"; echo "$report"; exit 1 ;;
+  esac
+}
+
+check 'arrays.move_four(edit ids, edit names, edit days, edit ages)'
+expect_error edit-overlap 'arrays.move_two(edit ids, edit ids)'
+expect_error edit-overlap 'arrays.move_three(edit ids, edit names, edit ids)'
+expect_error edit-overlap 'arrays.move_four(edit ids, edit names, edit days, edit names[..])'
+expect_error unmet-trait 'var other = copy arrays; other.move(edit ids)'

@@ -39,6 +39,7 @@ fn use_every_call<I: IndexWord>(take order: List<I>) {
   reorder.apply(edit order, edit items)
   reorder.undo(edit order, edit items)
   reorder.invert(edit order)
+  reorder.compose(copy order, edit order)
   _ = Swaps.of(order)
 }
 

@@ -88,8 +88,13 @@ pub fn invert<I: IndexWord>(edit order: [I]) fails Refusal {
 //
 // Both have to be permutations of the same size. If neither is one, the refusal is about `second`.
 pub fn compose<I: IndexWord>(first: [I], edit second: [I]) fails Refusal {
-  tested claim if succeeds { is_gathered(second, first, old second) }
-  tested claim if fails { identical(second, old second) }
+  claim succeeds
+    == (marks.is_order(first) and marks.is_order(old second) and first.size == second.size)
+  claim if succeeds {
+    is_gathered(second, first, old second)
+  } else {
+    identical(second, old second)
+  }
 
   algebra.compose(first, edit second)
 }

@@ -18,8 +18,8 @@ pub type Marks = in_place | aside(BitSet)
 // all, or else call `clear`. Any other list is left as it was.
 pub fn Marks.checked<I: IndexWord>(edit order: [I]) -> Marks fails Refusal {
   claim succeeds == is_order(old order)
-  claim if fails or result is :aside(_) { identical(order, old order) }
-  claim if succeeds and result is :in_place { has_same_indices(order, old order) }
+  claim if fails { identical(order, old order) }
+  claim if succeeds { result.hides(order, old order) and result.has_all(order) }
 
   // The marks only go on the heap if an index needs the top bit.
   claim if succeeds { (result is :in_place) == (order.size <= I.top_bit) }
@@ -32,6 +32,17 @@ pub fn Marks.checked<I: IndexWord>(edit order: [I]) -> Marks fails Refusal {
 // Returns the index at a position and clears its mark, or returns none if it was visited before.
 // It also starts to load the entry that the index leads to.
 pub inline fn Marks.visit<I: IndexWord>(edit self, edit order: [I], at: Int) -> Int? {
+  claim (result is not none) == (old self).has(old order, at)
+  claim if result is some(index) {
+    0 <= at < order.size and index == (old self).entry(old order, at).bits()
+  }
+
+  claim (self is :in_place) == (old self is :in_place)
+  claim every other in 0..order.size {
+    @has(order, other) == (other != at and (old self).has(old order, other))
+      and identical(@entry(order, other), (old self).entry(old order, other))
+  }
+
   if edit self is :aside(aside) { return visit_aside(order, edit aside, at) }
 
   entry = order[at]
@@ -45,22 +56,36 @@ pub inline fn Marks.visit<I: IndexWord>(edit self, edit order: [I], at: Int) -> 
 // needs no marks of its own. Whether it passes or not, this gives back the borrowed bits.
 pub fn Marks.check_other<I: IndexWord>(take self, edit order: [I], other: [I]) fails Refusal {
   require other.size == order.size
+  proved require @has_all(order)
+  claim succeeds == is_order(other)
+  claim every at in 0..order.size { identical(order[at], @entry(old order, at)) }
 
+  spec given_marks = self
   check_range(other) catch refusal {
     @clear(edit order)
     fail refusal
   }
 
   for at, entry in other {
+    invariant is_distinct_up_to(other, at)
+    invariant every index in 0..order.size {
+      @has(order, index) == not is_named_before(other, at, index)
+        and identical(@entry(order, index), given_marks.entry(old order, index))
+    }
+
     if @visit(edit order, Int(entry.bits())) is none {
       @clear(edit order)
       fail :repeated(at)
     }
   }
+
+  proof names_every_position(other)
 }
 
 // Gives back the bits that are still borrowed.
 pub fn Marks.clear<I: IndexWord>(take self, edit order: [I]) {
+  claim every at in 0..order.size { identical(order[at], @entry(old order, at)) }
+
   if self is :in_place { unmark_all(edit order) }
 }
 
@@ -83,6 +108,9 @@ fn mark_in_place<I: IndexWord>(edit order: [I]) fails Refusal {
   claim never allocates
   claim succeeds == is_order(old order)
   claim if fails { identical(order, old order) } else { has_same_indices(order, old order) }
+  claim if succeeds {
+    every entry in order { entry.is_marked() }
+  }
 
   check_range(order)
   grouped = order.size - order.size % group_size
@@ -104,6 +132,8 @@ fn mark_in_place<I: IndexWord>(edit order: [I]) fails Refusal {
 
     mark(edit order, index_in(order[at]), at)
   }
+
+  proof names_every_position(old order)
 }
 
 // Marks the position that the index at `at` names. If that's a repeat, it restores the list.
@@ -126,6 +156,9 @@ fn unmark_all<I: IndexWord>(edit order: [I]) {
 // Checks the list without writing to it, and returns a mark for each of its positions.
 pub fn mark_aside<I: IndexWord>(order: [I]) -> BitSet fails Refusal {
   claim succeeds == is_order(order)
+  claim if succeeds {
+    every at in 0..order.size { result.has(at) }
+  }
 
   check_range(order)
   var marks = BitSet.of_words(List.filled(order.size.ceil_div(64), u64(0)))
@@ -136,6 +169,7 @@ pub fn mark_aside<I: IndexWord>(order: [I]) -> BitSet fails Refusal {
     if not marks.add(Int(entry.bits())) { fail :repeated(at) }
   }
 
+  proof names_every_position(order)
   marks
 }
 
@@ -166,6 +200,39 @@ spec fn is_distinct_up_to<I: IndexWord>(order: [I], end: Int) -> Bool {
 
 spec fn is_named_before<I: IndexWord>(order: [I], end: Int, index: Int) -> Bool {
   any at in 0..end { order[at].bits() == index }
+}
+
+// There are as many different indices as positions, so none is left out.
+pub proof fn names_every_position<I: IndexWord>(order: [I]) {
+  require is_order(order)
+  claim every index in 0..order.size { is_named_before(order, order.size, index) }
+
+  pigeonhole_in_range(order, entry => entry.bits(), 0, order.size)
+}
+
+// Whether a position is marked, and so has yet to be visited.
+pub spec fn Marks.has<I: IndexWord>(self, order: [I], at: Int) -> Bool {
+  if self is :aside(aside) {
+    aside.has(at)
+  } else {
+    order.get(at) is some(entry) and entry.is_marked()
+  }
+}
+
+pub spec fn Marks.has_all<I: IndexWord>(self, order: [I]) -> Bool {
+  every at in 0..order.size { @has(order, at) }
+}
+
+// What's at a position, apart from its mark.
+pub spec fn Marks.entry<I: IndexWord>(self, order: [I], at: Int) -> I {
+  require 0 <= at < order.size
+
+  if self is :in_place { order[at].unmarked() } else { order[at] }
+}
+
+// Apart from these marks, the order is the list that was given.
+pub spec fn Marks.hides<I: IndexWord>(self, order: [I], given: [I]) -> Bool {
+  order.size == given.size and every at in 0..order.size { identical(@entry(order, at), given[at]) }
 }
 
 // Clearing the marks would give back the list that was given.

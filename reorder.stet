@@ -77,7 +77,7 @@ pub fn undo_all<I: IndexWord>(edit order: [I], arrays: fn(edit Mover)) fails Ref
 pub fn invert<I: IndexWord>(edit order: [I]) fails Refusal {
   claim succeeds == marks.is_order(old order)
   claim if fails { identical(order, old order) }
-  tested claim if succeeds {
+  claim if succeeds {
     every at, entry in old order { order[Int(entry.bits())].bits() == at }
   }
 

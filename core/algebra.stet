@@ -1,21 +1,42 @@
 // The calls that change an order into another one.
 
 import ./index_word { IndexWord }
-import ./marks { Marks }
+import ./marks { Marks, holds_every_position, is_order }
 import ./refusal { Refusal, WrongSize }
 import ./walkers { Queue, Walker }
 
 // Turns each link of each cycle around.
 pub fn invert<I: IndexWord>(edit order: [I], reach: Size) fails Refusal {
+  claim succeeds == is_order(old order)
+  claim if succeeds { is_inverse(order, old order) } else { identical(order, old order) }
+
+  given: ProofOnly<List<I>> = proof_only(order)
   var marks = Marks.checked(edit order), queue = Queue(reach)
   for start in 0..order.size {
+    invariant is_partly_turned(given, order, marks, queue.waiting())
+    invariant every at in 0..start { not marks.has(order, at) }
+
     next = marks.visit(edit order, start) else continue
     walker = Walker { start, holder: start, next }
-    if not queue.defer(walker, start) { turn_links(walker, edit order, edit marks, edit queue) }
-    while queue.is_full() { turn_links(queue.pop(), edit order, edit marks, edit queue) }
+    prove is_partly_turned(given, order, marks, queue.waiting() + [walker])
+    if not queue.defer(walker, start) {
+      turn_links(walker, edit order, edit marks, edit queue, given)
+    }
+
+    while queue.is_full() {
+      invariant is_partly_turned(given, order, marks, queue.waiting())
+      invariant every at in 0..=start { not marks.has(order, at) }
+
+      turn_links(queue.pop(), edit order, edit marks, edit queue, given)
+    }
   }
 
-  while not queue.is_empty() { turn_links(queue.pop(), edit order, edit marks, edit queue) }
+  while not queue.is_empty() {
+    invariant is_partly_turned(given, order, marks, queue.waiting())
+    invariant every at in 0..order.size { not marks.has(order, at) }
+
+    turn_links(queue.pop(), edit order, edit marks, edit queue, given)
+  }
 }
 
 // Points each entry back at the one before it, which is the walker's holder, until the walker
@@ -26,9 +47,23 @@ inline fn turn_links<I: IndexWord>(
   edit order: [I],
   edit marks: Marks,
   edit queue: Queue,
+  given: ProofOnly<List<I>>,
 ) {
+  proved require is_order(given)
+  proved require is_partly_turned(given, order, marks, queue.waiting() + [from])
+  claim is_partly_turned(given, order, marks, queue.waiting())
+  claim every at in 0..order.size {
+    if marks.has(order, at) { (old marks).has(old order, at) }
+  }
+
+  proof holds_every_position(given)
   var walker = from
   loop {
+    invariant is_partly_turned(given, order, marks, queue.waiting() + [walker])
+    invariant every at in 0..order.size {
+      if marks.has(order, at) { (old marks).has(old order, at) }
+    }
+
     at = walker.next
     after = marks.visit(edit order, at)
     order[at] = I.from_bits(u64(walker.holder))
@@ -45,4 +80,38 @@ pub fn compose<I: IndexWord>(first: [I], edit second: [I]) fails Refusal {
 
   Marks.checked(edit second).check_other(edit second, first)
   for edit entry in second { entry = first[Int(entry.bits())] }
+}
+
+// Each index leads to an entry that leads back.
+pub spec fn is_inverse<I: IndexWord>(inverse: [I], order: [I]) -> Bool {
+  inverse.size == order.size and every at, entry in order {
+    entry.bits() < inverse.size and inverse[entry.bits()].bits() == at
+  }
+}
+
+// A position that's still marked has its own index. The link from any other has been turned around,
+// or else a walker is about to do that.
+spec fn is_partly_turned<I: IndexWord>(
+  given: [I],
+  order: [I],
+  marks: Marks,
+  walkers: [Walker],
+) -> Bool {
+  order.size == given.size
+    and (marks is :aside(_) or order.size <= I.top_bit)
+    and (every walker in walkers {
+      0 <= walker.holder < given.size and walker.next == given[walker.holder].bits()
+    })
+    and every at in 0..given.size {
+      if marks.has(order, at) {
+        identical(marks.entry(order, at), given[at])
+      } else {
+        is_turned(order, marks, at, given[at].bits())
+          or any walker in walkers { walker.holder == at }
+      }
+    }
+}
+
+spec fn is_turned<I: IndexWord>(order: [I], marks: Marks, from: Int, to: Int) -> Bool {
+  0 <= to < order.size and not marks.has(order, to) and order[to].bits() == from
 }

@@ -10,6 +10,9 @@ pub trait IndexWord: Plain {
 
   // The value that has as many of these low bits as the type holds.
   from_bits(bits: u64) -> Self
+    claim every value: Self {
+      if value.bits() == bits { identical(result, value) }
+    }
 
   // These three use the top bit as a mark. Their claims are proved for each type below, and are all
   // that other proofs know about bits.

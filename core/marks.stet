@@ -210,6 +210,14 @@ pub proof fn names_every_position<I: IndexWord>(order: [I]) {
   pigeonhole_in_range(order, entry => entry.bits(), 0, order.size)
 }
 
+// So any position can be stored as an index.
+pub proof fn holds_every_position<I: IndexWord>(order: [I]) {
+  require is_order(order)
+  claim every at in 0..order.size { I.from_bits(u64(at)).bits() == at }
+
+  names_every_position(order)
+}
+
 // Whether a position is marked, and so has yet to be visited.
 pub spec fn Marks.has<I: IndexWord>(self, order: [I], at: Int) -> Bool {
   if self is :aside(aside) {

@@ -29,14 +29,31 @@ pub type Queue {
   pushed: Int = 0,
   popped: Int = 0,
 }
+  claim 0 <= @pushed - @popped <= capacity
 
-pub fn Queue.new(reach: Size) -> Queue { Queue { reach } }
-pub inline fn Queue.is_empty(self) -> Bool { @pushed == @popped }
+// The walkers in the queue, from the one that has waited longest.
+pub spec fn Queue.waiting(self) -> [Walker] {
+  range_list(@popped, @pushed).map(count => @ring[count.floor_mod(capacity)])
+}
+
+pub fn Queue.new(reach: Size) -> Queue {
+  claim result.waiting().is_empty()
+
+  Queue { reach }
+}
+
+pub inline fn Queue.is_empty(self) -> Bool {
+  claim result == @waiting().is_empty()
+
+  @pushed == @popped
+}
+
 pub inline fn Queue.is_full(self) -> Bool { @pushed - @popped == capacity }
 
 // Queues a walker that's at this position if its next jump is long, and returns whether it did.
 pub inline fn Queue.defer(edit self, walker: Walker, at: Int) -> Bool {
   require not @is_full()
+  claim @waiting() == if result { (old self).waiting() + [walker] } else { (old self).waiting() }
 
   if (walker.next - at).abs() <= @reach { return false }
   @ring[slot(@pushed)] = walker
@@ -47,6 +64,7 @@ pub inline fn Queue.defer(edit self, walker: Walker, at: Int) -> Bool {
 // Removes the walker that has waited longest.
 pub inline fn Queue.pop(edit self) -> Walker {
   require not @is_empty()
+  claim (old self).waiting() == [result] + @waiting()
 
   walker = @ring[slot(@popped)]
   @popped += 1

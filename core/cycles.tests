@@ -9,6 +9,7 @@ fn expect_plain_result(order: [Int], reach: Size, direction: Direction) {
     order.size,
     reach,
     direction,
+    proof_only(order),
     at => if visited.add(at) { order[at] } else { none },
     (a, b) => {
       items.swap(a, b)

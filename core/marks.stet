@@ -183,6 +183,10 @@ pub inline fn visit_aside<I: IndexWord>(order: [I], edit marks: BitSet, at: Int)
 
 // The claims above are written in these terms.
 
+pub spec fn indices<I: IndexWord>(order: [I]) -> [Int] {
+  order.map(entry => Int.wrap(entry.bits()))
+}
+
 // No index is out of range, and none is repeated.
 pub spec fn is_order<I: IndexWord>(order: [I]) -> Bool {
   is_in_range(order) and is_distinct_up_to(order, order.size)

@@ -5,6 +5,7 @@
 // worked on in a tight loop of its own.
 
 import ./refusal { Refusal, WrongSize }
+import ./swap_lists { source }
 
 const batch_size = 128
 
@@ -105,9 +106,3 @@ internal fn Mover.flush(edit self, arrays: fn(edit Mover)) {
 }
 
 spec fn Mover.batch(self) -> [(Int, Int)] { @swaps[..@swap_count] }
-
-// Where the item that ends up at a position was before these swaps.
-spec fn source(swaps: [(Int, Int)], at: Int) -> Int {
-  (a, b) = swaps.last() else return at
-  source(swaps[..swaps.size - 1], if at == a { b } else if at == b { a } else { at })
-}

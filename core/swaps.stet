@@ -26,6 +26,7 @@ pub fn Swaps.of(order: [I]) -> Swaps<I> fails Refusal {
     order.size,
     walkers.reach(order.size),
     :forward,
+    proof_only(marks.indices(order)),
     at => marks.visit_aside(order, edit aside, at),
     (a, b) => steps.push((I.from_bits(u64(a)), I.from_bits(u64(b)))),
   )

@@ -71,13 +71,24 @@ pub inline fn Queue.pop(edit self) -> Walker {
   walker
 }
 
-// Finds the waiting walker whose stretch begins at this position.
-pub inline fn Queue.began_at(self, start: Int) -> edit Walker? {
+// Finds the waiting walker whose stretch begins at this position, and its place in the queue.
+pub inline fn Queue.began_at(self, start: Int) -> (Int, Walker)? {
+  claim if result is some((place, walker)) {
+    @waiting().get(place) == walker and walker.start == start
+  }
+
   for count in @popped..@pushed {
-    if @ring[slot(count)].start == start { return @ring[slot(count)] }
+    if @ring[slot(count)].start == start { return (count - @popped, @ring[slot(count)]) }
   }
 
   none
+}
+
+pub inline fn Queue.replace(edit self, place: Int, walker: Walker) {
+  proved require 0 <= place < @waiting().size
+  claim @waiting() == (old self).waiting().with_item_at(place, walker)
+
+  @ring[slot(@popped + place)] = walker
 }
 
 inline fn slot(count: Int) -> Int { count & (capacity - 1) }

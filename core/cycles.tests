@@ -1,24 +1,21 @@
 // The package only uses the queue on large orders. A short reach brings it into play on small ones.
 
 import /tests/plain
+import ./marks { Marks }
 
 fn expect_plain_result(order: [Int], reach: Size, direction: Direction) {
-  rows = plain.identity(order.size)
-  var items = copy rows, visited = Set<Int>(), swap_count = 0
-  walk(
-    order.size,
-    reach,
-    direction,
-    proof_only(order),
-    at => if visited.add(at) { order[at] } else { none },
-    (a, b) => {
-      items.swap(a, b)
-      swap_count += 1
-    },
-  )
+  var items = plain.identity(order.size), lent = copy order, swap_count = 0
+  var marks = Marks.checked(edit lent), batch = Batch()
+  var walk = Walk(marks, lent, proof_only(order), order.size, reach, direction)
+  while walk.fill(edit batch, edit marks, edit lent) {
+    for (a, b) in batch.swaps() { items.swap(a, b) }
+    swap_count += batch.swaps().size
+  }
 
   expect items == if direction == :forward { copy order } else { plain.inverse(order) }
-  expect visited.size == order.size
+
+  // Every position was visited, so no mark is left.
+  expect lent == order
   expect swap_count == order.size - plain.cycle_count(order)
 }
 

@@ -4,24 +4,22 @@
 // is called once to measure them, and then once for each batch of swaps, so that each array is
 // worked on in a tight loop of its own.
 
+import ./batch { Batch }
 import ./refusal { Refusal, WrongSize }
 import ./swap_lists { source }
-
-const batch_size = 128
 
 // Moves the items of each array that it's given. It can't be copied, since an array that was given
 // to a copy would be neither measured nor counted.
 pub unique type Mover {
   // The size that every array must have.
   size: Size,
-  swaps: [(Int, Int); batch_size] = [(0, 0); batch_size],
-  swap_count: Int = 0,
+  internal batch: Batch = Batch(),
   // How many arrays this call of the closure has named so far.
   arrays_named: Int = 0,
   // These two are set while the arrays are measured, which is when there are no swaps.
   arrays_measured: Int = 0,
   refusal: Refusal? = none,
-} where 0 <= swap_count <= batch_size
+}
 
 // Has this array reordered along with the others.
 //
@@ -29,21 +27,28 @@ pub unique type Mover {
 // twice and loses its rows. To rule that out, name all the arrays in one of the calls below.
 pub fn Mover.move<T: Any>(edit self, edit items: [T]) {
   // Where an item goes depends on the batch alone, so it's the same in every array.
-  claim every at in 0..items.size { identical(items[at], (old items)[source(@batch(), at)]) }
-  claim every at in 0..items.size { 0 <= source(@batch(), at) < items.size }
+  claim every at in 0..items.size { identical(items[at], (old items)[source(@swaps(), at)]) }
+  claim every at in 0..items.size { 0 <= source(@swaps(), at) < items.size }
   claim is_permutation(items, old items)
+  claim @swaps() == (old self).swaps() and @size == old @size
 
-  if @swap_count == 0 { return @measure(items.size) }
+  // While the arrays are measured, one of the wrong size is noted and none is changed.
+  claim if @swaps().is_empty() {
+    identical(items, old items)
+      and (@refusal is none) == (old @refusal is none and items.size == @size)
+  }
+
+  if @batch.is_empty() { return @measure(items.size) }
   if items.size != @size {
     panic("an array's size changed while it was being reordered")
   }
 
   if @arrays_named == @arrays_measured { panic("the closure named more arrays than at first") }
   @arrays_named += 1
-  for done, (a, b) in @swaps[..@swap_count] {
+  for done, (a, b) in @batch.swaps() {
     invariant every at in 0..items.size {
-      0 <= source(@swaps[..done], at) < items.size
-        and identical(items[at], (old items)[source(@swaps[..done], at)])
+      0 <= source(@swaps()[..done], at) < items.size
+        and identical(items[at], (old items)[source(@swaps()[..done], at)])
     }
 
     items.swap(a, b)
@@ -92,17 +97,17 @@ internal fn Mover.checked(size: Size, arrays: fn(edit Mover)) -> Mover fails Ref
 
 // Adds a swap to the batch. Call `flush` after the last one.
 internal inline fn Mover.swap(edit self, a: Int, b: Int, arrays: fn(edit Mover)) {
-  @swaps[@swap_count] = (a, b)
-  @swap_count += 1
-  if @swap_count == batch_size { @flush(arrays) }
+  @batch.push(a, b)
+  if @batch.is_full() { @flush(arrays) }
 }
 
 internal fn Mover.flush(edit self, arrays: fn(edit Mover)) {
-  if @swap_count == 0 { return }
+  if @batch.is_empty() { return }
   @arrays_named = 0
   arrays(edit self)
   if @arrays_named != @arrays_measured { panic("the closure named fewer arrays than at first") }
-  @swap_count = 0
+  @batch.clear()
 }
 
-spec fn Mover.batch(self) -> [(Int, Int)] { @swaps[..@swap_count] }
+// The swaps that this call of the closure makes in each array.
+pub spec fn Mover.swaps(self) -> [(Int, Int)] { @batch.swaps() }

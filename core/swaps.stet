@@ -1,7 +1,9 @@
 // An order that has been split into swaps once, to be used many times.
 
-import ./cycles
+import ./batch { Batch }
+import ./cycles { Walk }
 import ./index_word { IndexWord }
+import ./links { ReadOnly }
 import ./marks
 import ./mover { Mover }
 import ./refusal { Refusal }
@@ -21,15 +23,15 @@ pub fn Swaps.of(order: [I]) -> Swaps<I> fails Refusal {
   claim succeeds == marks.is_order(order)
   claim if succeeds { result.size == order.size }
 
-  var aside = marks.mark_aside(order), steps = List<(I, I)>()
-  cycles.walk(
-    order.size,
-    walkers.reach(order.size),
-    :forward,
-    proof_only(marks.indices(order)),
-    at => marks.visit_aside(order, edit aside, at),
-    (a, b) => steps.push((I.from_bits(u64(a)), I.from_bits(u64(b)))),
-  )
+  given: ProofOnly<List<Int>> = proof_only(marks.indices(order))
+  var links = ReadOnly.checked(order), nothing = List<I>()
+  var walk = Walk(links, nothing, given, order.size, walkers.reach(order.size), :forward)
+  var batch = Batch(), steps = List<(I, I)>()
+  while walk.fill(edit batch, edit links, edit nothing) {
+    invariant walk.is_under_way(links, nothing, given, :forward)
+
+    add_steps(edit steps, batch.swaps())
+  }
 
   Swaps { size: order.size, steps }
 }
@@ -56,4 +58,10 @@ pub fn Swaps.undo_all(self, arrays: fn(edit Mover)) fails Refusal {
   var mover = Mover.checked(@size, arrays)
   for (a, b) in reverse @steps { mover.swap(Int(a.bits()), Int(b.bits()), arrays) }
   mover.flush(arrays)
+}
+
+fn add_steps<I: IndexWord>(edit steps: List<(I, I)>, swaps: [(Int, Int)]) {
+  done = steps.size
+  steps.grow_by(swaps.size, (I.from_bits(0), I.from_bits(0)))
+  for k, (a, b) in swaps { steps[done + k] = (I.from_bits(u64(a)), I.from_bits(u64(b))) }
 }

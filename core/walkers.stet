@@ -56,9 +56,16 @@ pub inline fn Queue.defer(edit self, walker: Walker, at: Int) -> Bool {
   claim @waiting() == if result { (old self).waiting() + [walker] } else { (old self).waiting() }
 
   if (walker.next - at).abs() <= @reach { return false }
+  @push(walker)
+  true
+}
+
+pub inline fn Queue.push(edit self, walker: Walker) {
+  require not @is_full()
+  claim @waiting() == (old self).waiting() + [walker]
+
   @ring[slot(@pushed)] = walker
   @pushed += 1
-  true
 }
 
 // Removes the walker that has waited longest.

@@ -58,9 +58,8 @@ fn make_call(call: Call, edit order: [u32], arrays: fn(edit Mover)) {
 // A bad order or an array of the wrong size is refused with nothing changed, and nothing else is.
 pub fn refuse_first(call: Call, edit order: [u32], edit names: [Text], edit prices: [Int]) {
   claim succeeds == (is_order(old order) and names.size == order.size and prices.size == order.size)
-  claim if fails {
-    order == old order and names == old names and prices == old prices
-  }
+  claim order == old order
+  claim if fails { names == old names and prices == old prices }
 
   make_call(call, edit order, (edit arrays) => {
     arrays.move(edit names)

@@ -38,7 +38,8 @@ pub fn check<I: IndexWord>(edit order: [I]) fails Refusal {
 // Reorders one array, so that position i gets the item that was at `order[i]`.
 pub fn apply<I: IndexWord, T: Any>(edit order: [I], edit items: [T]) fails Refusal {
   claim succeeds == (marks.is_order(old order) and items.size == order.size)
-  claim if fails { identical(order, old order) and identical(items, old items) }
+  claim identical(order, old order)
+  claim if fails { identical(items, old items) }
   tested claim if succeeds { is_gathered(items, old items, order) }
 
   apply_all(edit order, (edit arrays) => arrays.move(edit items))
@@ -52,7 +53,7 @@ pub fn apply<I: IndexWord, T: Any>(edit order: [I], edit items: [T]) fails Refus
 // and should do nothing else. If it's a single call of `move_two`, `move_three` or `move_four`, the
 // compiler sees that no array is there twice. For more arrays, make several calls, or use `move`.
 pub fn apply_all<I: IndexWord>(edit order: [I], arrays: fn(edit Mover)) fails Refusal {
-  tested claim identical(order, old order)
+  claim identical(order, old order)
 
   permute.arrays(edit order, :forward, arrays)
 }
@@ -60,7 +61,8 @@ pub fn apply_all<I: IndexWord>(edit order: [I], arrays: fn(edit Mover)) fails Re
 // Reverses `apply`, so that the item at position i goes to `order[i]`.
 pub fn undo<I: IndexWord, T: Any>(edit order: [I], edit items: [T]) fails Refusal {
   claim succeeds == (marks.is_order(old order) and items.size == order.size)
-  claim if fails { identical(order, old order) and identical(items, old items) }
+  claim identical(order, old order)
+  claim if fails { identical(items, old items) }
   tested claim if succeeds { is_gathered(old items, items, order) }
 
   undo_all(edit order, (edit arrays) => arrays.move(edit items))
@@ -68,7 +70,7 @@ pub fn undo<I: IndexWord, T: Any>(edit order: [I], edit items: [T]) fails Refusa
 
 // Reverses `apply_all`, and takes the same kind of closure.
 pub fn undo_all<I: IndexWord>(edit order: [I], arrays: fn(edit Mover)) fails Refusal {
-  tested claim identical(order, old order)
+  claim identical(order, old order)
 
   permute.arrays(edit order, :backward, arrays)
 }

@@ -3,7 +3,7 @@
 import ./batch { Batch }
 import ./cycles { Direction, Walk }
 import ./index_word { IndexWord }
-import ./links
+import ./links { Links }
 import ./marks { Marks, indices }
 import ./mover { Mover }
 import ./refusal { Refusal }
@@ -11,6 +11,8 @@ import ./walkers
 
 pub fn arrays<I: IndexWord>(edit order: [I], direction: Direction, each_array: fn(edit Mover))
     fails Refusal {
+  claim identical(order, old order)
+
   // The arrays are measured first, since nothing may fail while the order is marked.
   var mover = Mover.checked(order.size, each_array)
   given: ProofOnly<List<Int>> = proof_only(indices(order))
@@ -20,6 +22,16 @@ pub fn arrays<I: IndexWord>(edit order: [I], direction: Direction, each_array: f
     invariant walk.is_under_way(marks, order, given, direction)
 
     mover.flush(each_array)
+  }
+
+  prove every at in 0..order.size {
+    not marks.has(order, at) and marks.index(order, at) == given[at]
+  }
+
+  prove every at in 0..order.size { order[at].bits() == (old order)[at].bits() }
+  prove every at in 0..order.size {
+    identical(I.from_bits(order[at].bits()), order[at])
+      and identical(I.from_bits(order[at].bits()), (old order)[at])
   }
 }
 

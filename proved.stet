@@ -2,6 +2,8 @@
 // that it's called with, so these functions call it as a user would.
 
 import ./core/marks { is_order }
+import ./core/permute { is_gathered, items_land }
+import ./core/swap_lists { is_swapped, swaps_chain }
 import ./reorder { IndexWord, Mover, Swaps }
 
 // What `check` calls an index is the entry's own value, and a negative one is never in range.
@@ -65,6 +67,33 @@ pub fn refuse_first(call: Call, edit order: [u32], edit names: [Text], edit pric
     arrays.move(edit names)
     arrays.move(edit prices)
   })
+}
+
+// Every array ends up as the order says, whichever way it's read.
+pub fn place_rows(is_undo: Bool, edit order: [u32], edit names: [Text], edit prices: [Int]) {
+  claim if succeeds and not is_undo {
+    is_gathered(names, old names, order) and is_gathered(prices, old prices, order)
+  }
+
+  claim if succeeds and is_undo {
+    is_gathered(old names, names, order) and is_gathered(old prices, prices, order)
+  }
+
+  spec (given_names, given_prices) = (names, prices)
+  spec var made: [(Int, Int)] = []
+  make_call(if is_undo { :undo } else { :apply }, edit order, (edit arrays) => {
+    invariant is_swapped(names, given_names, made) and is_swapped(prices, given_prices, made)
+
+    prove made == arrays.earlier
+    spec (names_before, prices_before) = (names, prices)
+    arrays.move_two(edit names, edit prices)
+    proof swaps_chain(given_names, made, names_before, arrays.swaps(), names)
+    proof swaps_chain(given_prices, made, prices_before, arrays.swaps(), prices)
+    spec made = made + arrays.swaps()
+  })
+
+  proof items_land(names, given_names, made, order, if is_undo { :backward } else { :forward })
+  proof items_land(prices, given_prices, made, order, if is_undo { :backward } else { :forward })
 }
 
 // No row is split up, lost or duplicated. `rows` numbers them, to say where each one came from.

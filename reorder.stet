@@ -13,8 +13,9 @@ import ./core/algebra
 import ./core/index_word
 import ./core/marks { Marks }
 import ./core/mover
-import ./core/permute
+import ./core/permute { is_gathered, items_land }
 import ./core/refusal
+import ./core/swap_lists { is_swapped, swaps_chain }
 import ./core/swaps
 import ./core/walkers
 
@@ -40,9 +41,21 @@ pub fn apply<I: IndexWord, T: Any>(edit order: [I], edit items: [T]) fails Refus
   claim succeeds == (marks.is_order(old order) and items.size == order.size)
   claim identical(order, old order)
   claim if fails { identical(items, old items) }
-  tested claim if succeeds { is_gathered(items, old items, order) }
+  claim if succeeds { is_gathered(items, old items, order) }
 
-  apply_all(edit order, (edit arrays) => arrays.move(edit items))
+  spec given = items
+  spec var made: [(Int, Int)] = []
+  apply_all(edit order, (edit arrays) => {
+    invariant is_swapped(items, given, made)
+
+    prove made == arrays.earlier
+    spec before = items
+    arrays.move(edit items)
+    proof swaps_chain(given, made, before, arrays.swaps(), items)
+    spec made = made + arrays.swaps()
+  })
+
+  proof items_land(items, given, made, order, :forward)
 }
 
 // Reorders several arrays together. They're all measured before any of them changes.
@@ -63,9 +76,21 @@ pub fn undo<I: IndexWord, T: Any>(edit order: [I], edit items: [T]) fails Refusa
   claim succeeds == (marks.is_order(old order) and items.size == order.size)
   claim identical(order, old order)
   claim if fails { identical(items, old items) }
-  tested claim if succeeds { is_gathered(old items, items, order) }
+  claim if succeeds { is_gathered(old items, items, order) }
 
-  undo_all(edit order, (edit arrays) => arrays.move(edit items))
+  spec given = items
+  spec var made: [(Int, Int)] = []
+  undo_all(edit order, (edit arrays) => {
+    invariant is_swapped(items, given, made)
+
+    prove made == arrays.earlier
+    spec before = items
+    arrays.move(edit items)
+    proof swaps_chain(given, made, before, arrays.swaps(), items)
+    spec made = made + arrays.swaps()
+  })
+
+  proof items_land(items, given, made, order, :backward)
 }
 
 // Reverses `apply_all`, and takes the same kind of closure.
@@ -99,9 +124,4 @@ pub fn compose<I: IndexWord>(first: [I], edit second: [I]) fails Refusal {
   }
 
   algebra.compose(first, edit second)
-}
-
-// Each item of `after` is the item of `before` that the order names for its position.
-spec fn is_gathered<T: Any, I: IndexWord>(after: [T], before: [T], order: [I]) -> Bool {
-  every at, entry in order { identical(after[at], before[Int(entry.bits())]) }
 }

@@ -6,7 +6,7 @@
 
 import ./batch { Batch }
 import ./refusal { Refusal, WrongSize }
-import ./swap_lists { source }
+import ./swap_lists { is_swapped, source }
 
 // Moves the items of each array that it's given. It can't be copied, since an array that was given
 // to a copy would be neither measured nor counted.
@@ -14,6 +14,8 @@ pub unique type Mover {
   // The size that every array must have.
   size: Size,
   internal batch: Batch = Batch(),
+  // The swaps of the batches before this one, for proofs about a closure. See proved.stet.
+  pub readonly earlier: ProofOnly<List<(Int, Int)>> = proof_only([]),
   // How many arrays this call of the closure has named so far.
   arrays_named: Int = 0,
   // These two are set while the arrays are measured, which is when there are no swaps.
@@ -27,10 +29,9 @@ pub unique type Mover {
 // twice and loses its rows. To rule that out, name all the arrays in one of the calls below.
 pub fn Mover.move<T: Any>(edit self, edit items: [T]) {
   // Where an item goes depends on the batch alone, so it's the same in every array.
-  claim every at in 0..items.size { identical(items[at], (old items)[source(@swaps(), at)]) }
-  claim every at in 0..items.size { 0 <= source(@swaps(), at) < items.size }
+  claim is_swapped(items, old items, @swaps())
   claim is_permutation(items, old items)
-  claim @swaps() == (old self).swaps() and @size == old @size
+  claim @swaps() == (old self).swaps() and @earlier == old @earlier and @size == old @size
 
   // While the arrays are measured, one of the wrong size is noted and none is changed.
   claim if @swaps().is_empty() {
@@ -92,6 +93,10 @@ internal fn Mover.checked(size: Size, arrays: fn(edit Mover)) -> Mover fails Ref
   var mover = Mover { size }
   arrays(edit mover)
   if mover.refusal is some(refusal) { fail refusal }
+
+  // These two are still empty, but this makes it plain whatever the closure is.
+  mover.batch.clear()
+  mover.earlier = proof_only([])
   mover
 }
 
@@ -103,8 +108,10 @@ internal inline fn Mover.swap(edit self, a: Int, b: Int, arrays: fn(edit Mover))
 
 internal fn Mover.flush(edit self, arrays: fn(edit Mover)) {
   if @batch.is_empty() { return }
+  so_far: ProofOnly<List<(Int, Int)>> = proof_only(@earlier + @swaps())
   @arrays_named = 0
   arrays(edit self)
+  @earlier = so_far
   if @arrays_named != @arrays_measured { panic("the closure named fewer arrays than at first") }
   @batch.clear()
 }

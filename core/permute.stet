@@ -1,12 +1,13 @@
 // Checks an order and the caller's arrays, and then moves the arrays along the order's cycles.
 
 import ./batch { Batch }
-import ./cycles { Direction, Walk }
+import ./cycles { Direction, Walk, moves_by }
 import ./index_word { IndexWord }
 import ./links { Links }
-import ./marks { Marks, indices }
+import ./marks { Marks, indices, is_order }
 import ./mover { Mover }
 import ./refusal { Refusal }
+import ./swap_lists { is_swapped, source }
 import ./walkers
 
 pub fn arrays<I: IndexWord>(edit order: [I], direction: Direction, each_array: fn(edit Mover))
@@ -20,9 +21,13 @@ pub fn arrays<I: IndexWord>(edit order: [I], direction: Direction, each_array: f
   var walk = Walk(marks, order, given, order.size, walkers.reach(order.size), direction)
   while fill(edit walk, edit mover.batch, edit marks, edit order) {
     invariant walk.is_under_way(marks, order, given, direction)
+      and mover.earlier == walk.trail.swaps
 
     mover.flush(each_array)
   }
+
+  // The closure has been given swaps that do the order.
+  prove moves_by(mover.earlier, given, direction)
 
   prove every at in 0..order.size {
     not marks.has(order, at) and marks.index(order, at) == given[at]
@@ -48,4 +53,35 @@ inline fn fill<I: IndexWord>(
   has_more = walk.fill(edit batch, edit in_place, edit order)
   marks = in_place
   has_more
+}
+
+// Each item of `after` is the item of `before` that the order names for its position.
+pub spec fn is_gathered<T: Exact, I: IndexWord>(after: [T], before: [T], order: [I]) -> Bool {
+  after.size == order.size and before.size == order.size and every at, entry in order {
+    entry.bits() < before.size and identical(after[at], before[entry.bits()])
+  }
+}
+
+// An array that has had all of a walk's swaps is in the order's arrangement.
+pub proof fn items_land<T: Exact, I: IndexWord>(
+  items: [T],
+  given: [T],
+  swaps: [(Int, Int)],
+  order: [I],
+  direction: Direction,
+) {
+  require is_order(order), given.size == order.size
+  require is_swapped(items, given, swaps), moves_by(swaps, indices(order), direction)
+  claim match direction {
+    :forward => is_gathered(items, given, order)
+    :backward => is_gathered(given, items, order)
+  }
+
+  prove every at in 0..order.size { indices(order)[at] == order[at].bits() }
+
+  if direction == :backward {
+    prove every at in 0..order.size { source(swaps, order[at].bits()) == at } by {
+      prove cycles.is_settled(swaps, indices(order), direction, order[at].bits())
+    }
+  }
 }

@@ -23,3 +23,42 @@ pub proof fn stays_within(swaps: [(Int, Int)], size: Int) {
 
   if swaps.size > 0 { stays_within(swaps[..swaps.size - 1], size) }
 }
+
+// The items are what these swaps make of the given ones.
+pub spec fn is_swapped<T: Exact>(items: [T], given: [T], swaps: [(Int, Int)]) -> Bool {
+  opaque
+
+  items.size == given.size and every at in 0..items.size {
+    0 <= source(swaps, at) < given.size and identical(items[at], given[source(swaps, at)])
+  }
+}
+
+// Making one list of swaps and then another is the same as making them all.
+pub proof fn swaps_chain<T: Exact>(
+  given: [T],
+  first: [(Int, Int)],
+  between: [T],
+  second: [(Int, Int)],
+  items: [T],
+) {
+  require is_swapped(between, given, first), is_swapped(items, between, second)
+  claim is_swapped(items, given, first + second)
+
+  prove every at in 0..items.size {
+    source(first + second, at) == source(first, source(second, at))
+  } by {
+    source_chains(first, second, at)
+  }
+}
+
+proof fn source_chains(first: [(Int, Int)], second: [(Int, Int)], at: Int) {
+  claim source(first + second, at) == source(first, source(second, at))
+
+  if second.last() is some((a, b)) {
+    source_chains(
+      first,
+      second[..second.size - 1],
+      if at == a { b } else if at == b { a } else { at },
+    )
+  }
+}

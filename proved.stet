@@ -1,9 +1,11 @@
 // This file is only here for its proofs. Code that takes a type or a closure is proved for the ones
 // that it's called with, so these functions call it as a user would.
 
-import ./core/marks { is_order }
+import ./core/cycles { Direction, reversal_goes_backward }
+import ./core/marks { indices, is_order }
 import ./core/permute { is_gathered, items_land }
-import ./core/swap_lists { is_swapped, swaps_chain }
+import ./core/swap_lists { is_swapped, same_swaps_same_start, swaps_chain }
+import ./core/swaps { positions }
 import ./reorder { IndexWord, Mover, Swaps }
 
 // What `check` calls an index is the entry's own value, and a negative one is never in range.
@@ -42,18 +44,58 @@ fn use_every_call<I: IndexWord>(take order: List<I>) {
   reorder.undo(edit order, edit items)
   reorder.invert(edit order)
   reorder.compose(copy order, edit order)
-  _ = Swaps.of(order)
+  apply_as_swaps(order, edit items)
+  undo_as_swaps(order, edit items)
+  apply_and_undo_swaps(Swaps.of(order), edit items)
+}
+
+// Swaps do what their order does, each time, since using them doesn't change them.
+fn apply_as_swaps<I: IndexWord>(order: [I], edit items: [Text]) {
+  claim succeeds == (is_order(order) and items.size == order.size)
+  claim if succeeds { is_gathered(items, old items, order) } else { items == old items }
+
+  split = Swaps.of(order)
+  split.apply(edit items)
+  proof items_land(items, old items, positions(split.steps), order, :forward)
+}
+
+fn undo_as_swaps<I: IndexWord>(order: [I], edit items: [Text]) {
+  claim succeeds == (is_order(order) and items.size == order.size)
+  claim if succeeds { is_gathered(old items, items, order) } else { items == old items }
+
+  split = Swaps.of(order)
+  split.undo(edit items)
+  proof items_land(old items, items, positions(split.steps), order, :forward)
+}
+
+fn apply_and_undo_swaps<I: IndexWord>(split: Swaps<I>, edit items: [Text]) {
+  claim succeeds == (items.size == split.size)
+  claim items == old items
+
+  split.apply(edit items)
+  spec between = items
+  split.undo(edit items)
+  proof same_swaps_same_start(between, old items, items, positions(split.steps))
 }
 
 // The four calls that move several arrays.
-pub type Call = apply | undo | apply_swaps | undo_swaps
+pub table Call | direction: Direction {
+  apply        | :forward
+  undo         | :backward
+  apply_swaps  | :forward
+  undo_swaps   | :backward
+}
 
 fn make_call(call: Call, edit order: [u32], arrays: fn(edit Mover)) {
   match call {
     :apply => reorder.apply_all(edit order, arrays)
     :undo => reorder.undo_all(edit order, arrays)
     :apply_swaps => Swaps.of(order).apply_all(arrays)
-    :undo_swaps => Swaps.of(order).undo_all(arrays)
+    :undo_swaps => {
+      split = Swaps.of(order)
+      proof reversal_goes_backward(positions(split.steps), indices(order))
+      split.undo_all(arrays)
+    }
   }
 }
 
@@ -70,18 +112,18 @@ pub fn refuse_first(call: Call, edit order: [u32], edit names: [Text], edit pric
 }
 
 // Every array ends up as the order says, whichever way it's read.
-pub fn place_rows(is_undo: Bool, edit order: [u32], edit names: [Text], edit prices: [Int]) {
-  claim if succeeds and not is_undo {
+pub fn place_rows(call: Call, edit order: [u32], edit names: [Text], edit prices: [Int]) {
+  claim if succeeds and call.direction == :forward {
     is_gathered(names, old names, order) and is_gathered(prices, old prices, order)
   }
 
-  claim if succeeds and is_undo {
+  claim if succeeds and call.direction == :backward {
     is_gathered(old names, names, order) and is_gathered(old prices, prices, order)
   }
 
   spec (given_names, given_prices) = (names, prices)
   spec var made: [(Int, Int)] = []
-  make_call(if is_undo { :undo } else { :apply }, edit order, (edit arrays) => {
+  make_call(call, edit order, (edit arrays) => {
     invariant is_swapped(names, given_names, made) and is_swapped(prices, given_prices, made)
 
     prove made == arrays.earlier
@@ -92,8 +134,8 @@ pub fn place_rows(is_undo: Bool, edit order: [u32], edit names: [Text], edit pri
     spec made = made + arrays.swaps()
   })
 
-  proof items_land(names, given_names, made, order, if is_undo { :backward } else { :forward })
-  proof items_land(prices, given_prices, made, order, if is_undo { :backward } else { :forward })
+  proof items_land(names, given_names, made, order, call.direction)
+  proof items_land(prices, given_prices, made, order, call.direction)
 }
 
 // No row is split up, lost or duplicated. `rows` numbers them, to say where each one came from.
@@ -128,9 +170,9 @@ spec fn follows<T: Exact>(rows: [Int], items: [T], given: [T]) -> Bool {
 }
 
 // Using swaps takes no memory from the heap, even to move Texts.
-pub fn replay_swaps(swaps: Swaps<u32>, edit names: [Text]) {
+pub fn replay_swaps(split: Swaps<u32>, edit names: [Text]) {
   claim never allocates
 
-  swaps.apply(edit names)
-  swaps.undo(edit names)
+  split.apply(edit names)
+  split.undo(edit names)
 }

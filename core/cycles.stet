@@ -277,3 +277,10 @@ proof fn joining_is_sound(
     if direction == :forward { behind.holder } else { ahead.holder },
   )
 }
+
+pub proof fn reversal_goes_backward(swaps: [(Int, Int)], order: [Int]) {
+  require moves_by(swaps, order, :forward)
+  claim moves_by(swaps.reversed(), order, :backward)
+
+  swap_lists.reversal_is_inverse(swaps, order.size)
+}

@@ -62,3 +62,60 @@ proof fn source_chains(first: [(Int, Int)], second: [(Int, Int)], at: Int) {
     )
   }
 }
+
+// Making the same swaps from last to first puts every item back.
+pub proof fn reversal_undoes<T: Exact>(items: [T], given: [T], swaps: [(Int, Int)]) {
+  require is_within(swaps, given.size), is_swapped(items, given, swaps.reversed())
+  claim is_swapped(given, items, swaps)
+
+  reversal_is_inverse(swaps, given.size)
+}
+
+// Swaps lose nothing, so only one list can lead to these items.
+pub proof fn same_swaps_same_start<T: Exact>(
+  items: [T],
+  one: [T],
+  other: [T],
+  swaps: [(Int, Int)],
+) {
+  require is_within(swaps, items.size),
+    is_swapped(items, one, swaps),
+    is_swapped(items, other, swaps)
+  claim identical(one, other)
+
+  reversal_is_inverse(swaps, items.size)
+}
+
+pub proof fn reversal_is_inverse(swaps: [(Int, Int)], size: Int) {
+  require is_within(swaps, size)
+  claim is_within(swaps.reversed(), size)
+  claim every at in 0..size {
+    0 <= source(swaps, at) < size and source(swaps.reversed(), source(swaps, at)) == at
+  }
+
+  claim every at in 0..size {
+    0 <= source(swaps.reversed(), at) < size and source(swaps, source(swaps.reversed(), at)) == at
+  }
+
+  stays_within(swaps, size)
+  stays_within(swaps.reversed(), size)
+  prove swaps.reversed().reversed() == swaps
+  prove every at in 0..size { source(swaps.reversed(), source(swaps, at)) == at } by {
+    source_returns(swaps, at)
+  }
+
+  prove every at in 0..size { source(swaps, source(swaps.reversed(), at)) == at } by {
+    source_returns(swaps.reversed(), at)
+  }
+}
+
+proof fn source_returns(swaps: [(Int, Int)], at: Int) {
+  claim source(swaps.reversed(), source(swaps, at)) == at
+
+  if swaps.last() is some((a, b)) {
+    before = swaps[..swaps.size - 1]
+    source_returns(before, if at == a { b } else if at == b { a } else { at })
+    prove swaps.reversed() == [(a, b)] + before.reversed()
+    source_chains([(a, b)], before.reversed(), source(swaps, at))
+  }
+}

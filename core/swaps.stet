@@ -1,12 +1,13 @@
 // An order that has been split into swaps once, to be used many times.
 
 import ./batch { Batch }
-import ./cycles { Walk }
+import ./cycles { Walk, moves_by }
 import ./index_word { IndexWord }
 import ./links { ReadOnly }
 import ./marks
 import ./mover { Mover }
 import ./refusal { Refusal }
+import ./swap_lists { is_swapped, is_within, reversal_undoes, swaps_chain }
 import ./walkers
 
 // The fewest swaps that do what an order does. Using them needs no marks and no second check of the
@@ -17,11 +18,19 @@ pub type Swaps<I: IndexWord> {
   // Pairs of positions that trade items, in the order in which they do.
   pub readonly steps: List<(I, I)>,
 }
+  claim is_within(positions(@steps), @size)
+
+// The steps as plain numbers.
+pub spec fn positions<I: IndexWord>(steps: [(I, I)]) -> [(Int, Int)] {
+  steps.map(((a, b)) => (Int.wrap(a.bits()), Int.wrap(b.bits())))
+}
 
 // Checks an order and splits it. The order is only read, so this keeps its marks aside.
 pub fn Swaps.of(order: [I]) -> Swaps<I> fails Refusal {
   claim succeeds == marks.is_order(order)
-  claim if succeeds { result.size == order.size }
+  claim if succeeds {
+    result.size == order.size and moves_by(positions(result.steps), marks.indices(order), :forward)
+  }
 
   given: ProofOnly<List<Int>> = proof_only(marks.indices(order))
   var links = ReadOnly.checked(order), nothing = List<I>()
@@ -29,7 +38,11 @@ pub fn Swaps.of(order: [I]) -> Swaps<I> fails Refusal {
   var batch = Batch(), steps = List<(I, I)>()
   while walk.fill(edit batch, edit links, edit nothing) {
     invariant walk.is_under_way(links, nothing, given, :forward)
+    invariant positions(steps) == walk.trail.swaps
 
+    proof marks.holds_every_position(order)
+    prove is_within(walk.trail.swaps, order.size)
+    prove every k in 0..batch.swaps().size { batch.swaps()[k] == walk.trail.swaps[steps.size + k] }
     add_steps(edit steps, batch.swaps())
   }
 
@@ -38,29 +51,86 @@ pub fn Swaps.of(order: [I]) -> Swaps<I> fails Refusal {
 
 // Does what `reorder.apply` does with the order.
 pub fn Swaps.apply<I: IndexWord, T: Any>(self, edit items: [T]) fails Refusal {
-  @apply_all((edit arrays) => arrays.move(edit items))
+  claim succeeds == (items.size == @size)
+  claim if succeeds {
+    is_swapped(items, old items, positions(@steps))
+  } else {
+    identical(items, old items)
+  }
+
+  spec given = items
+  spec var made: [(Int, Int)] = []
+  @apply_all((edit arrays) => {
+    invariant is_swapped(items, given, made)
+
+    prove made == arrays.earlier
+    spec before = items
+    arrays.move(edit items)
+    proof swaps_chain(given, made, before, arrays.swaps(), items)
+    spec made = made + arrays.swaps()
+  })
+
+  prove made == positions(@steps)
 }
 
 // Does what `reorder.apply_all` does with the order, and takes the same kind of closure.
 pub fn Swaps.apply_all(self, arrays: fn(edit Mover)) fails Refusal {
   var mover = Mover.checked(@size, arrays)
-  for (a, b) in @steps { mover.swap(Int(a.bits()), Int(b.bits()), arrays) }
+  for done, (a, b) in @steps {
+    invariant mover.earlier + mover.swaps() == positions(@steps)[..done]
+
+    mover.swap(Int(a.bits()), Int(b.bits()), arrays)
+  }
+
   mover.flush(arrays)
+  prove mover.earlier == positions(@steps)
 }
 
 // Reverses `apply`.
 pub fn Swaps.undo<I: IndexWord, T: Any>(self, edit items: [T]) fails Refusal {
-  @undo_all((edit arrays) => arrays.move(edit items))
+  claim succeeds == (items.size == @size)
+  claim if succeeds {
+    is_swapped(old items, items, positions(@steps))
+  } else {
+    identical(items, old items)
+  }
+
+  spec given = items
+  spec var made: [(Int, Int)] = []
+  @undo_all((edit arrays) => {
+    invariant is_swapped(items, given, made)
+
+    prove made == arrays.earlier
+    spec before = items
+    arrays.move(edit items)
+    proof swaps_chain(given, made, before, arrays.swaps(), items)
+    spec made = made + arrays.swaps()
+  })
+
+  prove made == positions(@steps).reversed()
+  proof reversal_undoes(items, given, positions(@steps))
 }
 
 // Reverses `apply_all`, and takes the same kind of closure.
 pub fn Swaps.undo_all(self, arrays: fn(edit Mover)) fails Refusal {
   var mover = Mover.checked(@size, arrays)
-  for (a, b) in reverse @steps { mover.swap(Int(a.bits()), Int(b.bits()), arrays) }
+  for left, (a, b) in reverse @steps {
+    invariant mover.earlier + mover.swaps() == positions(@steps)[left..].reversed()
+
+    mover.swap(Int(a.bits()), Int(b.bits()), arrays)
+  }
+
   mover.flush(arrays)
+  prove mover.earlier == positions(@steps).reversed()
 }
 
 fn add_steps<I: IndexWord>(edit steps: List<(I, I)>, swaps: [(Int, Int)]) {
+  proved require every (a, b) in swaps {
+    a >= 0 and b >= 0 and I.from_bits(u64(a)).bits() == a and I.from_bits(u64(b)).bits() == b
+  }
+
+  claim positions(steps) == positions(old steps) + swaps
+
   done = steps.size
   steps.grow_by(swaps.size, (I.from_bits(0), I.from_bits(0)))
   for k, (a, b) in swaps { steps[done + k] = (I.from_bits(u64(a)), I.from_bits(u64(b))) }

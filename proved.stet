@@ -2,9 +2,10 @@
 // that it's called with, so these functions call it as a user would.
 
 import ./core/cycles { Direction, reversal_goes_backward }
+import ./core/fewest { direct_swaps_are_fewest }
 import ./core/marks { indices, is_order }
 import ./core/permute { is_gathered, items_land }
-import ./core/swap_lists { is_swapped, same_swaps_same_start, swaps_chain }
+import ./core/swap_lists { is_swapped, is_within, same_swaps_same_start, source, swaps_chain }
 import ./core/swaps { positions }
 import ./reorder { IndexWord, Mover, Swaps }
 
@@ -26,18 +27,18 @@ pub proof fn top_bits_are_highest() {
   claim i32.top_bit == 1 << 31 and Int.top_bit == 1 << 63
 }
 
-pub fn use_every_index_type() {
-  use_every_call(List<u8>())
-  use_every_call(List<u16>())
-  use_every_call(List<u32>())
-  use_every_call(List<u64>())
-  use_every_call(List<i8>())
-  use_every_call(List<i16>())
-  use_every_call(List<i32>())
-  use_every_call(List<Int>())
+pub fn use_every_index_type(other: [(Int, Int)]) {
+  use_every_call(List<u8>(), other)
+  use_every_call(List<u16>(), other)
+  use_every_call(List<u32>(), other)
+  use_every_call(List<u64>(), other)
+  use_every_call(List<i8>(), other)
+  use_every_call(List<i16>(), other)
+  use_every_call(List<i32>(), other)
+  use_every_call(List<Int>(), other)
 }
 
-fn use_every_call<I: IndexWord>(take order: List<I>) {
+fn use_every_call<I: IndexWord>(take order: List<I>, other: [(Int, Int)]) {
   var items = List<Text>()
   reorder.check(edit order)
   reorder.apply(edit order, edit items)
@@ -47,6 +48,7 @@ fn use_every_call<I: IndexWord>(take order: List<I>) {
   apply_as_swaps(order, edit items)
   undo_as_swaps(order, edit items)
   apply_and_undo_swaps(Swaps.of(order), edit items)
+  _ = count_steps(order, other)
 }
 
 // Swaps do what their order does, each time, since using them doesn't change them.
@@ -76,6 +78,22 @@ fn apply_and_undo_swaps<I: IndexWord>(split: Swaps<I>, edit items: [Text]) {
   spec between = items
   split.undo(edit items)
   proof same_swaps_same_start(between, old items, items, positions(split.steps))
+}
+
+// No other list of swaps does the order in fewer steps.
+fn count_steps<I: IndexWord>(order: [I], other: [(Int, Int)]) -> Size {
+  spec does_the_order = is_within(other, order.size)
+    and every at, entry in order { source(other, at) == entry.bits() }
+
+  claim succeeds == is_order(order)
+  claim if succeeds and does_the_order { result <= other.size }
+
+  split = Swaps.of(order)
+  proof if does_the_order {
+    direct_swaps_are_fewest(positions(split.steps), other, indices(order))
+  }
+
+  split.steps.size
 }
 
 // The four calls that move several arrays.

@@ -3,7 +3,7 @@
 
 import ./core/cycles { Direction, reversal_goes_backward }
 import ./core/fewest { direct_swaps_are_fewest }
-import ./core/marks { indices, is_order }
+import ./core/marks { indices, is_order, names_every_position }
 import ./core/permute { is_gathered, items_land }
 import ./core/swap_lists { is_swapped, is_within, same_swaps_same_start, source, swaps_chain }
 import ./core/swaps { positions }
@@ -45,10 +45,48 @@ fn use_every_call<I: IndexWord>(take order: List<I>, other: [(Int, Int)]) {
   reorder.undo(edit order, edit items)
   reorder.invert(edit order)
   reorder.compose(copy order, edit order)
+  apply_and_undo(edit order, edit items)
+  apply_and_apply_inverse(edit order, edit items)
+  apply_composed(copy order, edit order, edit items)
   apply_as_swaps(order, edit items)
   undo_as_swaps(order, edit items)
   apply_and_undo_swaps(Swaps.of(order), edit items)
   _ = count_steps(order, other)
+}
+
+// Undoing an order puts every item back, and so does applying its inverse.
+fn apply_and_undo<I: IndexWord>(edit order: [I], edit items: [Text]) {
+  claim succeeds == (is_order(old order) and items.size == order.size)
+  claim items == old items
+
+  reorder.apply(edit order, edit items)
+  reorder.undo(edit order, edit items)
+  proof names_every_position(order)
+}
+
+fn apply_and_apply_inverse<I: IndexWord>(edit order: [I], edit items: [Text]) {
+  claim succeeds == (is_order(old order) and items.size == order.size)
+  claim items == old items
+
+  reorder.apply(edit order, edit items)
+  proof names_every_position(order)
+  reorder.invert(edit order)
+  reorder.apply(edit order, edit items)
+}
+
+// A composed order does what its two orders do in turn.
+fn apply_composed<I: IndexWord>(first: [I], edit second: [I], edit items: [Text]) {
+  claim succeeds
+    == (is_order(first)
+      and is_order(old second)
+      and first.size == second.size
+      and items.size == second.size)
+  claim if succeeds {
+    every at, entry in old second { items[at] == (old items)[first[entry.bits()].bits()] }
+  }
+
+  reorder.compose(first, edit second)
+  reorder.apply(edit second, edit items)
 }
 
 // Swaps do what their order does, each time, since using them doesn't change them.

@@ -104,11 +104,13 @@ pub fn undo_all<I: IndexWord>(edit order: [I], arrays: fn(edit Mover)) fails Ref
 pub fn invert<I: IndexWord>(edit order: [I]) fails Refusal {
   claim succeeds == marks.is_order(old order)
   claim if fails { identical(order, old order) }
+  claim if succeeds { marks.is_order(order) }
   claim if succeeds {
     every at, entry in old order { order[Int(entry.bits())].bits() == at }
   }
 
   algebra.invert(edit order, walkers.reach(order.size))
+  proof marks.names_every_position(old order)
 }
 
 // Changes `second` into the one order that does what applying `first` and then `second` did.
@@ -118,7 +120,7 @@ pub fn compose<I: IndexWord>(first: [I], edit second: [I]) fails Refusal {
   claim succeeds
     == (marks.is_order(first) and marks.is_order(old second) and first.size == second.size)
   claim if succeeds {
-    is_gathered(second, first, old second)
+    is_gathered(second, first, old second) and marks.is_order(second)
   } else {
     identical(second, old second)
   }

@@ -27,3 +27,9 @@ test "walkers share every small order correctly" {
 test "walkers that fill the queue share an order correctly" (seed: Int, size: u8, reach: u8) {
   expect_plain_result(plain.shuffled(Int(size) + 32, seed), reach % 64, each(Direction.all))
 }
+
+// With a long reach, walkers only join the queue when a batch is full, and 32 batches fill it.
+test "walkers that wait for the next batch share an order correctly" {
+  (size, reach) = (each(128, 129, 130, 4096, 9000), each(0, 9000))
+  expect_plain_result(plain.shaped(each(plain.Shape.all), size), reach, each(Direction.all))
+}

@@ -69,7 +69,6 @@ fn apply_and_apply_inverse<I: IndexWord>(edit order: [I], edit items: [Text]) {
   claim items == old items
 
   reorder.apply(edit order, edit items)
-  proof names_every_position(order)
   reorder.invert(edit order)
   reorder.apply(edit order, edit items)
 }
@@ -96,7 +95,6 @@ fn apply_as_swaps<I: IndexWord>(order: [I], edit items: [Text]) {
 
   split = Swaps.of(order)
   split.apply(edit items)
-  proof items_land(items, old items, positions(split.steps), order, :forward)
 }
 
 fn undo_as_swaps<I: IndexWord>(order: [I], edit items: [Text]) {
@@ -105,7 +103,6 @@ fn undo_as_swaps<I: IndexWord>(order: [I], edit items: [Text]) {
 
   split = Swaps.of(order)
   split.undo(edit items)
-  proof items_land(old items, items, positions(split.steps), order, :forward)
 }
 
 fn apply_and_undo_swaps<I: IndexWord>(split: Swaps<I>, edit items: [Text]) {

@@ -18,14 +18,12 @@ pub fn invert<I: IndexWord>(edit order: [I], reach: Size) fails Refusal {
 
     next = marks.visit(edit order, start) else continue
     walker = Walker { start, holder: start, next }
-    prove is_partly_turned(given, order, marks, queue.waiting() + [walker])
     if not queue.defer(walker, start) {
       turn_links(walker, edit order, edit marks, edit queue, given)
     }
 
     while queue.is_full() {
       invariant is_partly_turned(given, order, marks, queue.waiting())
-      invariant every at in 0..=start { not marks.has(order, at) }
 
       turn_links(queue.pop(), edit order, edit marks, edit queue, given)
     }
@@ -60,9 +58,6 @@ inline fn turn_links<I: IndexWord>(
   var walker = from
   loop {
     invariant is_partly_turned(given, order, marks, queue.waiting() + [walker])
-    invariant every at in 0..order.size {
-      if marks.has(order, at) { (old marks).has(old order, at) }
-    }
 
     at = walker.next
     after = marks.visit(edit order, at)

@@ -127,7 +127,6 @@ inline fn Walk.join(edit self, behind: Walker, edit batch: Batch) {
     @queue.began_at(behind.next) else panic("a stretch of a cycle has lost its walker")
   holder = if @direction == :forward { ahead.holder } else { behind.holder }
   joined = Walker { start: behind.start, holder, next: ahead.next }
-  proof joining_is_sound(@trail, @direction, @queue.waiting(), place, behind, joined)
   @swap(behind.holder, ahead.holder, edit batch)
   @queue.replace(place, joined)
 }
@@ -231,51 +230,6 @@ spec fn Trail.has_item_in_hand(self, walker: Walker, direction: Direction) -> Bo
     :forward => item == walker.start and @order[walker.holder] == walker.next
     :backward => walker.holder == walker.start and @order.get(item) == walker.next
   }
-}
-
-proof fn joining_is_sound(
-  trail: Trail,
-  direction: Direction,
-  waiting: [Walker],
-  place: Int,
-  behind: Walker,
-  joined: Walker,
-) {
-  require 0 <= place < waiting.size, trail.is_sound(direction, waiting + [behind])
-  require waiting[place].start == behind.next
-  require joined.start == behind.start and joined.next == waiting[place].next
-  require joined.holder == if direction == :forward { waiting[place].holder } else { behind.holder }
-  claim trail.with_swap(behind.holder, waiting[place].holder)
-    .is_sound(direction, waiting.with_item_at(place, joined))
-
-  ahead = waiting[place]
-  all = waiting + [behind]
-  after = trail.with_swap(behind.holder, ahead.holder)
-  left = waiting.with_item_at(place, joined)
-  prove all[place] == ahead and all[waiting.size] == behind and left[place] == joined
-  prove trail.has_item_in_hand(ahead, direction) and trail.has_item_in_hand(behind, direction)
-  prove every i in 0..waiting.size { all[i] == waiting[i] and waiting[i].holder != behind.holder }
-  prove every i in 0..waiting.size { i == place or waiting[i].holder != ahead.holder }
-  prove every at in 0..trail.order.size {
-    source(after.swaps, at) == source(
-      trail.swaps,
-      if at == behind.holder {
-        ahead.holder
-      } else if at == ahead.holder {
-        behind.holder
-      } else {
-        at
-      },
-    )
-  }
-
-  prove every walker in left { after.has_item_in_hand(walker, direction) }
-  prove is_settled(
-    after.swaps,
-    trail.order,
-    direction,
-    if direction == :forward { behind.holder } else { ahead.holder },
-  )
 }
 
 pub proof fn reversal_goes_backward(swaps: [(Int, Int)], order: [Int]) {

@@ -125,7 +125,5 @@ proof fn direct_swaps_settle(swaps: [(Int, Int)], order: [Int]) {
     before = swaps[..swaps.size - 1]
     direct_swaps_settle(before, order)
     reversal_is_inverse(before, order.size)
-    prove source(before, a) != source(before, b)
-    prove every (settled, _) in before { settled != a and settled != b }
   }
 }

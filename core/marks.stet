@@ -67,7 +67,6 @@ pub fn Marks.check_other<I: IndexWord>(take self, edit order: [I], other: [I]) f
   }
 
   for at, entry in other {
-    invariant is_distinct_up_to(other, at)
     invariant every index in 0..order.size {
       @has(order, index) == not is_named_before(other, at, index)
         and identical(@entry(order, index), given_marks.entry(old order, index))

@@ -46,14 +46,7 @@ pub fn Mover.move<T: Any>(edit self, edit items: [T]) {
 
   if @arrays_named == @arrays_measured { panic("the closure named more arrays than at first") }
   @arrays_named += 1
-  for done, (a, b) in @batch.swaps() {
-    invariant every at in 0..items.size {
-      0 <= source(@swaps()[..done], at) < items.size
-        and identical(items[at], (old items)[source(@swaps()[..done], at)])
-    }
-
-    items.swap(a, b)
-  }
+  for (a, b) in @batch.swaps() { items.swap(a, b) }
 }
 
 // Like a `move` of each array in turn, but naming the same one twice doesn't compile.

@@ -28,16 +28,6 @@ pub fn arrays<I: IndexWord>(edit order: [I], direction: Direction, each_array: f
 
   // The closure has been given swaps that do the order.
   prove moves_by(mover.earlier, given, direction)
-
-  prove every at in 0..order.size {
-    not marks.has(order, at) and marks.index(order, at) == given[at]
-  }
-
-  prove every at in 0..order.size { order[at].bits() == (old order)[at].bits() }
-  prove every at in 0..order.size {
-    identical(I.from_bits(order[at].bits()), order[at])
-      and identical(I.from_bits(order[at].bits()), (old order)[at])
-  }
 }
 
 // The usual kind of marks gets its own copy of the walk, which then needn't ask at every step. That
@@ -75,13 +65,5 @@ pub proof fn items_land<T: Exact, I: IndexWord>(
   claim match direction {
     :forward => is_gathered(items, given, order)
     :backward => is_gathered(given, items, order)
-  }
-
-  prove every at in 0..order.size { indices(order)[at] == order[at].bits() }
-
-  if direction == :backward {
-    prove every at in 0..order.size { source(swaps, order[at].bits()) == at } by {
-      prove cycles.is_settled(swaps, indices(order), direction, order[at].bits())
-    }
   }
 }

@@ -99,13 +99,8 @@ pub proof fn reversal_is_inverse(swaps: [(Int, Int)], size: Int) {
 
   stays_within(swaps, size)
   stays_within(swaps.reversed(), size)
-  prove swaps.reversed().reversed() == swaps
   prove every at in 0..size { source(swaps.reversed(), source(swaps, at)) == at } by {
     source_returns(swaps, at)
-  }
-
-  prove every at in 0..size { source(swaps, source(swaps.reversed(), at)) == at } by {
-    source_returns(swaps.reversed(), at)
   }
 }
 
@@ -115,7 +110,6 @@ proof fn source_returns(swaps: [(Int, Int)], at: Int) {
   if swaps.last() is some((a, b)) {
     before = swaps[..swaps.size - 1]
     source_returns(before, if at == a { b } else if at == b { a } else { at })
-    prove swaps.reversed() == [(a, b)] + before.reversed()
     source_chains([(a, b)], before.reversed(), source(swaps, at))
   }
 }

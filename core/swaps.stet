@@ -41,8 +41,6 @@ pub fn Swaps.of(order: [I]) -> Swaps<I> fails Refusal {
     invariant positions(steps) == walk.trail.swaps
 
     proof marks.holds_every_position(order)
-    prove is_within(walk.trail.swaps, order.size)
-    prove every k in 0..batch.swaps().size { batch.swaps()[k] == walk.trail.swaps[steps.size + k] }
     add_steps(edit steps, batch.swaps())
   }
 

@@ -1,5 +1,6 @@
 // This file is only here for its proofs. Code that takes a type or a closure is proved for the ones
-// that it's called with, so these functions call it as a user would.
+// that it's called with, so these functions call it as a user would. Rules about several calls are
+// here too.
 
 import ./core/cycles { Direction, reversal_goes_backward }
 import ./core/fewest { direct_swaps_are_fewest }

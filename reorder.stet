@@ -43,6 +43,8 @@ pub fn apply<I: IndexWord, T: Any>(edit order: [I], edit items: [T]) fails Refus
   claim if fails { identical(items, old items) }
   claim if succeeds { is_gathered(items, old items, order) }
 
+  // The closure's invariant can't name the Mover, so the proof keeps its own list of the swaps that
+  // have been made, and shows that it's the same as the Mover's.
   spec given = items
   spec var made: [(Int, Int)] = []
   apply_all(edit order, (edit arrays) => {

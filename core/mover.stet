@@ -6,7 +6,7 @@
 
 import ./batch { Batch }
 import ./refusal { Refusal, WrongSize }
-import ./swap_lists { is_swapped, source }
+import ./swap_lists { is_swapped }
 
 // Moves the items of each array that it's given. It can't be copied, since an array that was given
 // to a copy would be neither measured nor counted.

@@ -3,11 +3,10 @@
 import ./batch { Batch }
 import ./cycles { Direction, Walk, moves_by }
 import ./index_word { IndexWord }
-import ./links { Links }
 import ./marks { Marks, indices, is_order }
 import ./mover { Mover }
 import ./refusal { Refusal }
-import ./swap_lists { is_swapped, source }
+import ./swap_lists { is_swapped }
 import ./walkers
 
 pub fn arrays<I: IndexWord>(edit order: [I], direction: Direction, each_array: fn(edit Mover))
@@ -41,7 +40,7 @@ inline fn fill<I: IndexWord>(
   if marks is :aside(_) { return walk.fill(edit batch, edit marks, edit order) }
   var in_place = Marks.in_place
   has_more = walk.fill(edit batch, edit in_place, edit order)
-  marks = in_place
+  marks = in_place  // This changes nothing, but lets the proof follow the marks.
   has_more
 }
 

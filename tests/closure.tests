@@ -71,3 +71,18 @@ test "a closure may name any number of arrays, if it's the same each time" {
   count = each(0..=3)
   expect name_arrays(each(Call.all), count, 1, count) succeeds
 }
+
+test "a wide table keeps its rows through every batch, however its arrays are named" {
+  call = each(Call.all)
+  var columns = List.filled(40, plain.identity(size))
+  make_call(call, (edit arrays) => {
+    arrays.move_two(edit columns[0], edit columns[1])
+    arrays.move_three(edit columns[2], edit columns[3], edit columns[4])
+    arrays.move_four(edit columns[5], edit columns[6], edit columns[7], edit columns[8])
+    for edit column in columns[9..] { arrays.move(edit column) }
+  })
+
+  order = plain.shaped(:rotated, size)
+  expected = if call is :apply | :apply_swaps { order } else { plain.inverse(order) }
+  for column in columns { expect column == expected }
+}

@@ -223,6 +223,33 @@ spec fn follows<T: Exact>(rows: [Int], items: [T], given: [T]) -> Bool {
   every at, row in rows { 0 <= row < given.size and identical(items[at], given[row]) }
 }
 
+// Each array that's named in one call gets the batch's swaps once, just as `move` would give it.
+pub fn move_three_once(edit arrays: Mover, edit a: [Text], edit b: [Int], edit c: [Int]) {
+  spec swaps = (old arrays).swaps()
+
+  claim is_swapped(a, old a, swaps) and is_swapped(b, old b, swaps)
+  claim is_swapped(c, old c, swaps)
+  claim arrays.swaps() == swaps
+
+  arrays.move_three(edit a, edit b, edit c)
+}
+
+pub fn move_four_once(
+  edit arrays: Mover,
+  edit a: [Text],
+  edit b: [Int],
+  edit c: [Int],
+  edit d: [Int],
+) {
+  spec swaps = (old arrays).swaps()
+
+  claim is_swapped(a, old a, swaps) and is_swapped(b, old b, swaps)
+  claim is_swapped(c, old c, swaps) and is_swapped(d, old d, swaps)
+  claim arrays.swaps() == swaps
+
+  arrays.move_four(edit a, edit b, edit c, edit d)
+}
+
 // Using swaps takes no memory from the heap, even to move Texts.
 pub fn replay_swaps(split: Swaps<u32>, edit names: [Text]) {
   claim never allocates

@@ -51,6 +51,10 @@ test "nor on a large order of any shape" {
   expect bytes_taken(order, u64) == 0 and bytes_taken(order, n => n) == 0
 }
 
+test "nor on an order that's too long for 16-bit indices" {
+  expect bytes_taken(plain.shuffled(100_000, 1), u32) == 0
+}
+
 test "nor to refuse a list" {
   var order = plain.shuffled(5000, 1)
   order[4999] = each(-1, 5000, order[0])

@@ -5,7 +5,12 @@
   it twice, which splits its rows, and the call succeeds. A slice has no address, and its items may
   have no `==`, so this can't be seen at run time. Within one call, such as `move_three`, the
   compiler refuses it. Refusing a second call would rule it out altogether, but would break today's
-  callers and allow only four arrays, so several calls are still accepted.
+  callers and allow only four arrays, so several calls are still accepted. Even that wouldn't stop a
+  closure that later names a different array of the same size, which leaves both half moved.
+- **Should importers be able to prove where their closure's rows land?** They can prove that rows
+  stay whole, and where one array's items land. For a closure they'd need `is_swapped`,
+  `swaps_chain`, `items_land` and their terms, which are private. Making those public would tie later
+  versions to them, so they're still private.
 - **Which way does a list read?** The spec doesn't say. Here `order[i]` is the position that the
   item for position `i` comes from, which is what `sorted_indexes` returns. `undo` reads a list the
   other way, as the position that item `i` goes to.

@@ -23,11 +23,62 @@ pub unique type Mover {
   refusal: Refusal? = none,
 }
 
-// Has this array reordered along with the others.
+// Has this array reordered, and then any that `rest` names.
 //
-// Careful: nothing can tell at run time that two calls name the same array, which is then moved
-// twice and loses its rows. To rule that out, name all the arrays in one of the calls below.
-pub fn Mover.move<T: Any>(edit self, edit items: [T]) {
+// The array is still borrowed while `rest` runs, so naming it there again doesn't compile. Two
+// closures side by side wouldn't be as safe, since each could reach the same array through a port.
+pub fn Mover.move<T: Any>(edit self, edit items: [T], rest: fn(edit Mover) = no_more) {
+  @move_items(edit items)
+  rest(edit self)
+}
+
+// Like `move`, for two arrays.
+pub fn Mover.move_two<A: Any, B: Any>(
+  edit self,
+  edit a: [A],
+  edit b: [B],
+  rest: fn(edit Mover) = no_more,
+) {
+  @move_items(edit a)
+  @move_items(edit b)
+  rest(edit self)
+}
+
+// Like `move`, for three arrays.
+pub fn Mover.move_three<A: Any, B: Any, C: Any>(
+  edit self,
+  edit a: [A],
+  edit b: [B],
+  edit c: [C],
+  rest: fn(edit Mover) = no_more,
+) {
+  @move_items(edit a)
+  @move_items(edit b)
+  @move_items(edit c)
+  rest(edit self)
+}
+
+// Like `move`, for four arrays.
+pub fn Mover.move_four<A: Any, B: Any, C: Any, D: Any>(
+  edit self,
+  edit a: [A],
+  edit b: [B],
+  edit c: [C],
+  edit d: [D],
+  rest: fn(edit Mover) = no_more,
+) {
+  @move_items(edit a)
+  @move_items(edit b)
+  @move_items(edit c)
+  @move_items(edit d)
+  rest(edit self)
+}
+
+// The `rest` of a call that has no more arrays to name.
+pub fn no_more(edit _arrays: Mover) {}
+
+// Measures one array, or makes the batch's swaps in it.
+fn Mover.move_items<T: Any>(edit self, edit items: [T]) {
   // Where an item goes depends on the batch alone, so it's the same in every array.
   claim is_swapped(items, old items, @swaps())
   claim is_permutation(items, old items)
@@ -47,30 +98,6 @@ pub fn Mover.move<T: Any>(edit self, edit items: [T]) {
   if @arrays_named == @arrays_measured { panic("the closure named more arrays than at first") }
   @arrays_named += 1
   for (a, b) in @batch.swaps() { items.swap(a, b) }
-}
-
-// Like a `move` of each array in turn, but naming the same one twice doesn't compile.
-pub fn Mover.move_two<A: Any, B: Any>(edit self, edit a: [A], edit b: [B]) {
-  @move(edit a)
-  @move(edit b)
-}
-
-// Like `move_two`, for three arrays.
-pub fn Mover.move_three<A: Any, B: Any, C: Any>(edit self, edit a: [A], edit b: [B], edit c: [C]) {
-  @move_two(edit a, edit b)
-  @move(edit c)
-}
-
-// Like `move_two`, for four arrays.
-pub fn Mover.move_four<A: Any, B: Any, C: Any, D: Any>(
-  edit self,
-  edit a: [A],
-  edit b: [B],
-  edit c: [C],
-  edit d: [D],
-) {
-  @move_two(edit a, edit b)
-  @move_two(edit c, edit d)
 }
 
 fn Mover.measure(edit self, size: Size) {

@@ -7,10 +7,17 @@ trap 'rm -f tmp/misuse.stet' EXIT
 # Checks a program whose closure has this body.
 check() {
   cat > tmp/misuse.stet <<END
-import reorder
+import reorder { Mover }
+
+type Wide {
+  a: List<Int> = [], b: List<Text> = [], c: List<F64> = [], d: List<Int> = [],
+  e: List<Int> = [], f: List<Text> = [], g: List<F64> = [], h: List<Int> = [],
+  i: List<Int> = [], j: List<Text> = [], k: List<F64> = [], l: List<Int> = [],
+}
 
 fn main() {
   var order = [1, 2, 0], ids = [0, 1, 2], names = ['a', 'b', 'c'], days = [4, 5, 6], ages = [7, 8, 9]
+  var wide = Wide {}
   reorder.apply_all(edit order, (edit arrays) => {
     $1
   })
@@ -35,3 +42,19 @@ expect_error edit-overlap 'arrays.move_two(edit ids, edit ids)'
 expect_error edit-overlap 'arrays.move_three(edit ids, edit names, edit ids)'
 expect_error edit-overlap 'arrays.move_four(edit ids, edit names, edit days, edit names[..])'
 expect_error unmet-trait 'var other = copy arrays; other.move(edit ids)'
+
+check 'arrays.move(edit ids, (edit rest) => rest.move(edit names))'
+expect_error edit-overlap 'arrays.move(edit ids, (edit rest) => rest.move_two(edit names, edit ids))'
+expect_error edit-overlap 'arrays.move(edit ids, (edit _) => arrays.move(edit names))'
+
+# Names eleven fields of a record, and then this one.
+twelve() {
+  echo "arrays.move_four(edit wide.a, edit wide.b, edit wide.c, edit wide.d, (edit rest) => {
+      rest.move_four(edit wide.e, edit wide.f, edit wide.g, edit wide.h, (edit last) => {
+        last.move_four(edit wide.i, edit wide.j, edit wide.k, edit wide.$1)
+      })
+    })"
+}
+
+check "$(twelve l)"
+expect_error edit-overlap "$(twelve a)"

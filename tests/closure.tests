@@ -1,25 +1,19 @@
 // Slips in the closure that names the arrays. By the time that one shows, some arrays have changed,
 // so it's a panic and not a refusal.
 
-import reorder { Mover, Swaps }
+import reorder { Mover }
 import runtime
 import sim
 import tasks
+import ./four_calls { Call }
 import ./plain
-
-type Call = apply | undo | apply_swaps | undo_swaps
 
 // Rotating this many rows takes two whole batches of swaps, and a part of a third.
 const size = 300
 
 fn make_call(call: Call, arrays: fn(edit Mover)) {
   var order = plain.shaped(:rotated, size)
-  match call {
-    :apply => reorder.apply_all(edit order, arrays)
-    :undo => reorder.undo_all(edit order, arrays)
-    :apply_swaps => Swaps.of(order).apply_all(arrays)
-    :undo_swaps => Swaps.of(order).undo_all(arrays)
-  }
+  call.make(edit order, arrays)
 }
 
 // The closure's call number `slip` names `then` arrays, and all of its others name `usually`.

@@ -1,0 +1,79 @@
+// One call names any number of arrays, by being made of parts.
+
+import reorder { Mover, WrongSize }
+import ./four_calls { Call }
+import ./plain
+
+const rotation: [Int] = [1, 2, 0]
+
+data Wide {
+  a: List<Int>,
+  b: List<Text>,
+  c: List<F64>,
+  d: List<u8>,
+  e: List<Int>,
+  f: List<Text>,
+  g: List<F64>,
+  h: List<u8>,
+  i: List<Int>,
+  j: List<Text>,
+  k: List<F64>,
+  l: List<u8>,
+}
+
+// Each item depends on its row's number and on its field.
+fn Wide.new(rows: [Int]) -> Wide {
+  Wide {
+    a: rows.map(row => row),
+    b: rows.map(row => "b{row}"),
+    c: rows.map(F64),
+    d: rows.map(u8),
+    e: rows.map(row => row + 10),
+    f: rows.map(row => "f{row}"),
+    g: rows.map(row => F64(row + 10)),
+    h: rows.map(row => u8(row + 10)),
+    i: rows.map(row => row + 20),
+    j: rows.map(row => "j{row}"),
+    k: rows.map(row => F64(row + 20)),
+    l: rows.map(row => u8(row + 20)),
+  }
+}
+
+fn Wide.move(edit self, edit arrays: Mover) {
+  arrays.move_four(edit @a, edit @b, edit @c, edit @d, (edit rest) => {
+    rest.move_four(edit @e, edit @f, edit @g, edit @h, (edit last) => {
+      last.move_four(edit @i, edit @j, edit @k, edit @l)
+    })
+  })
+}
+
+test "twelve fields of one record are reordered in one call" {
+  call = each(Call.all)
+  var wide = Wide([0, 1, 2])
+  expect call.refusal(rotation, (edit arrays) => wide.move(edit arrays)) is none
+  expect wide == Wide(if call is :apply | :apply_swaps { [1, 2, 0] } else { [2, 0, 1] })
+}
+
+test "a call's own arrays are counted before the rest" {
+  (call, wrong) = (each(Call.all), each(0..11))
+  given = List.filled_by(11, at => plain.identity(if at == wrong { 2 } else { 3 }))
+  var one = copy given[0]
+  var two = copy given[1..3]
+  var three = copy given[3..6]
+  var four = copy given[6..10]
+  var last = copy given[10]
+  refusal = call.refusal(rotation, (edit arrays) => {
+    arrays.move(edit one, (edit second) => {
+      second.move_two(edit two[0], edit two[1], (edit third) => {
+        third.move_three(edit three[0], edit three[1], edit three[2], (edit fourth) => {
+          fourth.move_four(edit four[0], edit four[1], edit four[2], edit four[3], (edit fifth) => {
+            fifth.move(edit last)
+          })
+        })
+      })
+    })
+  })
+
+  expect refusal == :wrong_size(WrongSize { array: wrong, size: 2, expected: 3 })
+  expect one == given[0] and two + three + four == given[1..10] and last == given[10]
+}

@@ -74,6 +74,21 @@ pub fn Mover.move_four<A: Any, B: Any, C: Any, D: Any>(
   rest(edit self)
 }
 
+// Has the arrays that `part` names in a table reordered, and then any that `rest` names.
+//
+//     arrays.move_table(edit stock, Stock.move, (edit rest) => supplier.move(edit rest))
+//
+// `part` is pure so that it can't reach an array outside the table, which `rest` could name again.
+pub fn Mover.move_table<T: Any>(
+  edit self,
+  edit table: T,
+  part: pure fn(edit T, edit Mover),
+  rest: fn(edit Mover) = no_more,
+) {
+  part(edit table, edit self)
+  rest(edit self)
+}
+
 // The `rest` of a call that has no more arrays to name.
 pub fn no_more(edit _arrays: Mover) {}
 

@@ -15,15 +15,30 @@ type Wide {
   i: List<Int> = [], j: List<Text> = [], k: List<F64> = [], l: List<Int> = [],
 }
 
+type Stock { ids: List<Int> = [], names: List<Text> = [], prices: List<F64> = [] }
+
+fn Stock.move(edit self, edit arrays: Mover) {
+  arrays.move_three(edit @ids, edit @names, edit @prices)
+}
+
+// A closure can reach this table without capturing it.
+port Shop { move_stock(edit arrays: Mover) }
+Stock is Shop { fn move_stock(edit self, edit arrays: Mover) { @move(edit arrays) } }
+default Shop = Stock {}
+
 fn main() {
   var order = [1, 2, 0], ids = [0, 1, 2], names = ['a', 'b', 'c'], days = [4, 5, 6], ages = [7, 8, 9]
-  var wide = Wide {}
+  var wide = Wide {}, stock = Stock {}, spare = Stock {}
   reorder.apply_all(edit order, (edit arrays) => {
     $1
   })
 }
 END
   stet check tmp/misuse.stet 2>&1
+}
+
+expect_accepted() {
+  report=$(check "$1") || { echo "this was refused: $1"; echo "$report"; exit 1; }
 }
 
 expect_error() {
@@ -37,13 +52,13 @@ expect_error() {
   esac
 }
 
-check 'arrays.move_four(edit ids, edit names, edit days, edit ages)'
+expect_accepted 'arrays.move_four(edit ids, edit names, edit days, edit ages)'
 expect_error edit-overlap 'arrays.move_two(edit ids, edit ids)'
 expect_error edit-overlap 'arrays.move_three(edit ids, edit names, edit ids)'
 expect_error edit-overlap 'arrays.move_four(edit ids, edit names, edit days, edit names[..])'
 expect_error unmet-trait 'var other = copy arrays; other.move(edit ids)'
 
-check 'arrays.move(edit ids, (edit rest) => rest.move(edit names))'
+expect_accepted 'arrays.move(edit ids, (edit rest) => rest.move(edit names))'
 expect_error edit-overlap 'arrays.move(edit ids, (edit rest) => rest.move_two(edit names, edit ids))'
 expect_error edit-overlap 'arrays.move(edit ids, (edit _) => arrays.move(edit names))'
 
@@ -56,5 +71,16 @@ twelve() {
     })"
 }
 
-check "$(twelve l)"
+expect_accepted "$(twelve l)"
 expect_error edit-overlap "$(twelve a)"
+
+stock_and() { echo "arrays.move_table(edit stock, Stock.move, (edit rest) => $1)"; }
+
+expect_accepted "$(stock_and 'spare.move(edit rest)')"
+expect_accepted "$(stock_and 'Shop.move_stock(edit rest)')"
+expect_error edit-overlap "$(stock_and 'stock.move(edit rest)')"
+expect_error edit-overlap "$(stock_and 'rest.move_table(edit stock, Stock.move)')"
+expect_error edit-overlap "$(stock_and 'rest.move(edit stock.prices)')"
+expect_error capture-edited 'arrays.move_table(edit stock, (edit _, edit part) => part.move(edit ids))'
+expect_error effect-not-allowed \
+  'arrays.move_table(edit stock, (edit _, edit part) => Shop.move_stock(edit part), Shop.move_stock)'

@@ -77,3 +77,43 @@ test "a call's own arrays are counted before the rest" {
   expect refusal == :wrong_size(WrongSize { array: wrong, size: 2, expected: 3 })
   expect one == given[0] and two + three + four == given[1..10] and last == given[10]
 }
+
+data Stock { ids: List<Int>, names: List<Text>, prices: List<F64> }
+data Supplier { names: List<Text>, days: List<u8> }
+
+fn Stock.new(rows: [Int]) -> Stock {
+  Stock { ids: rows, names: rows.map(row => "item {row}"), prices: rows.map(F64) }
+}
+
+fn Supplier.new(rows: [Int]) -> Supplier {
+  Supplier { names: rows.map(row => "firm {row}"), days: rows.map(u8) }
+}
+
+fn Stock.move(edit self, edit arrays: Mover) {
+  arrays.move_three(edit @ids, edit @names, edit @prices)
+}
+
+fn Supplier.move(edit self, edit arrays: Mover) { arrays.move_two(edit @names, edit @days) }
+
+test "one call covers two tables that name their own arrays" {
+  call = each(Call.all)
+  var stock = Stock([0, 1, 2]), supplier = Supplier([0, 1, 2])
+  refusal = call.refusal(rotation, (edit arrays) => {
+    arrays.move_table(edit stock, Stock.move, (edit rest) => supplier.move(edit rest))
+  })
+
+  rows = call.reordered(rotation, [0, 1, 2])
+  expect refusal is none and stock == Stock(rows) and supplier == Supplier(rows)
+}
+
+test "a wrong size is counted over the arrays of both tables" {
+  call = each(Call.all)
+  short = Supplier { ..Supplier([0, 1, 2]), days: [0, 1] }
+  var stock = Stock([0, 1, 2]), supplier = copy short
+  refusal = call.refusal(rotation, (edit arrays) => {
+    arrays.move_table(edit stock, Stock.move, (edit rest) => supplier.move(edit rest))
+  })
+
+  expect refusal == :wrong_size(WrongSize { array: 4, size: 2, expected: 3 })
+  expect stock == Stock([0, 1, 2]) and supplier == short
+}

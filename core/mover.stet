@@ -89,6 +89,19 @@ pub fn Mover.move_table<T: Any>(
   rest(edit self)
 }
 
+// Like `move_table`, for each entry of a list. An entry may be an array, or a whole table.
+//
+//     arrays.move_each(edit columns, (edit column, edit part) => part.move(edit column))
+pub fn Mover.move_each<T: Any>(
+  edit self,
+  edit list: [T],
+  part: pure fn(edit T, edit Mover),
+  rest: fn(edit Mover) = no_more,
+) {
+  for edit entry in list { part(edit entry, edit self) }
+  rest(edit self)
+}
+
 // The `rest` of a call that has no more arrays to name.
 pub fn no_more(edit _arrays: Mover) {}
 

@@ -26,9 +26,11 @@ port Shop { move_stock(edit arrays: Mover) }
 Stock is Shop { fn move_stock(edit self, edit arrays: Mover) { @move(edit arrays) } }
 default Shop = Stock {}
 
+fn move_column(edit column: List<Int>, edit arrays: Mover) { arrays.move(edit column) }
+
 fn main() {
   var order = [1, 2, 0], ids = [0, 1, 2], names = ['a', 'b', 'c'], days = [4, 5, 6], ages = [7, 8, 9]
-  var wide = Wide {}, stock = Stock {}, spare = Stock {}
+  var wide = Wide {}, stock = Stock {}, spare = Stock {}, columns = List<List<Int>>()
   reorder.apply_all(edit order, (edit arrays) => {
     $1
   })
@@ -84,3 +86,14 @@ expect_error edit-overlap "$(stock_and 'rest.move(edit stock.prices)')"
 expect_error capture-edited 'arrays.move_table(edit stock, (edit _, edit part) => part.move(edit ids))'
 expect_error effect-not-allowed \
   'arrays.move_table(edit stock, (edit _, edit part) => Shop.move_stock(edit part), Shop.move_stock)'
+
+columns_and() { echo "arrays.move_each(edit columns, move_column, (edit rest) => $1)"; }
+
+expect_accepted "$(columns_and 'rest.move(edit names)')"
+expect_error edit-overlap "$(columns_and 'rest.move(edit columns[0])')"
+expect_error edit-overlap \
+  'arrays.move(edit columns[0], (edit rest) => rest.move_each(edit columns, move_column))'
+expect_error capture-edited \
+  'arrays.move_each(edit columns, (edit column, edit part) => part.move_two(edit column, edit ids))'
+expect_error effect-not-allowed \
+  'arrays.move_each(edit columns, (edit _, edit part) => Shop.move_stock(edit part))'

@@ -27,3 +27,6 @@ pub fn Call.reordered<T: Copy>(self, order: [Int], items: [T]) -> List<T> {
   if self is :apply | :apply_swaps { return plain.applied(order, items) }
   plain.applied(plain.inverse(order), items)
 }
+
+// The part that `move_each` needs for a list of arrays.
+pub fn move_column(edit column: List<Int>, edit arrays: Mover) { arrays.move(edit column) }

@@ -1,7 +1,7 @@
 // One call names any number of arrays, by being made of parts.
 
 import reorder { Mover, WrongSize }
-import ./four_calls { Call }
+import ./four_calls { Call, move_column }
 import ./plain
 
 const rotation: [Int] = [1, 2, 0]
@@ -116,4 +116,36 @@ test "a wrong size is counted over the arrays of both tables" {
 
   expect refusal == :wrong_size(WrongSize { array: 4, size: 2, expected: 3 })
   expect stock == Stock([0, 1, 2]) and supplier == short
+}
+
+test "one call covers names and a list of any number of arrays" {
+  (call, count) = (each(Call.all), each(0, 1, 40))
+  rows = plain.identity(300)
+  var names = rows.map(row => "{row}"), columns = List.filled(count, rows)
+  refusal = call.refusal(rows[1..] + [0], (edit arrays) => {
+    arrays.move(edit names, (edit rest) => rest.move_each(edit columns, move_column))
+  })
+
+  expected = if call is :apply | :apply_swaps { rows[1..] + [0] } else { [299] + rows[..299] }
+  expect refusal is none and names == expected.map(row => "{row}")
+  expect columns == List.filled(count, expected)
+}
+
+test "a list of tables is reordered and counted entry by entry, before the rest" {
+  call = each(Call.all)
+  var stocks = [Stock([0, 1, 2]), Stock([0, 1, 2])], supplier = Supplier([0, 1, 2])
+  expect call.refusal(rotation, (edit arrays) => {
+    arrays.move_each(edit stocks, Stock.move, (edit rest) => supplier.move(edit rest))
+  }) is none
+
+  rows = call.reordered(rotation, [0, 1, 2])
+  expect stocks == [Stock(rows), Stock(rows)] and supplier == Supplier(rows)
+
+  stocks[1].names.clear()
+  supplier.days.clear()
+  refusal = call.refusal(rotation, (edit arrays) => {
+    arrays.move_each(edit stocks, Stock.move, (edit rest) => supplier.move(edit rest))
+  })
+
+  expect refusal == :wrong_size(WrongSize { array: 4, size: 0, expected: 3 })
 }

@@ -159,10 +159,7 @@ pub fn refuse_first(call: Call, edit order: [u32], edit names: [Text], edit pric
   claim order == old order
   claim if fails { names == old names and prices == old prices }
 
-  make_call(call, edit order, (edit arrays) => {
-    arrays.move(edit names)
-    arrays.move(edit prices)
-  })
+  make_call(call, edit order, (edit arrays) => arrays.move_two(edit names, edit prices))
 }
 
 // Every array ends up as the order says, whichever way it's read.
@@ -212,9 +209,7 @@ pub fn keep_rows(
     invariant is_permutation(rows, given_rows)
     invariant follows(rows, names, given_names) and follows(rows, prices, given_prices)
 
-    arrays.move(edit rows)
-    arrays.move(edit names)
-    arrays.move(edit prices)
+    arrays.move_three(edit rows, edit names, edit prices)
   })
 }
 

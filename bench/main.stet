@@ -39,9 +39,7 @@ fn Table.new(size: Size) -> Table {
 }
 
 fn Table.move(edit self, edit arrays: Mover) {
-  arrays.move(edit @ids)
-  arrays.move(edit @prices)
-  arrays.move(edit @days)
+  arrays.move_three(edit @ids, edit @prices, edit @days)
 }
 
 // What a program would do without the package. It doesn't check the order.

@@ -16,10 +16,7 @@ fn main() {
   rng.shuffle(edit given)
 
   var order = copy given, ids = copy identity, names = identity.map(id => "row {id}")
-  reorder.apply_all(edit order, (edit arrays) => {
-    arrays.move(edit ids)
-    arrays.move(edit names)
-  })
+  reorder.apply_all(edit order, (edit arrays) => arrays.move_two(edit ids, edit names))
 
   confirm(order == given and ids == given and names == given.map(id => "row {id}"), "apply")
   reorder.undo(edit order, edit ids)

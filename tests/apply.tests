@@ -8,9 +8,7 @@ fn expect_plain_result<I: IndexWord + Equal>(indices: [Int], convert: fn(Int) ->
   var order = copy given, refusal: Refusal? = none
   var ids = copy rows, names = rows.map(row => "row {row}"), parities = rows.map(row => u8(row % 2))
   reorder.apply_all(edit order, (edit arrays) => {
-    arrays.move(edit ids)
-    arrays.move(edit names)
-    arrays.move(edit parities)
+    arrays.move_three(edit ids, edit names, edit parities)
   }) catch found {
     refusal = found
   }
@@ -23,8 +21,7 @@ fn expect_plain_result<I: IndexWord + Equal>(indices: [Int], convert: fn(Int) ->
   // Undoing is refused for the same reason, or puts everything back.
   var undo_refusal: Refusal? = none
   reorder.undo_all(edit order, (edit arrays) => {
-    arrays.move(edit ids)
-    arrays.move(edit names)
+    arrays.move_two(edit ids, edit names)
   }) catch found {
     undo_refusal = found
   }
@@ -81,9 +78,7 @@ test "an array of the wrong size is refused before any array changes" {
   size = each(0, 2, 4)
   var order = [2, 0, 1], right = [7, 8, 9], wrong = plain.identity(size), also_wrong = [5]
   expect reorder.apply_all(edit order, (edit arrays) => {
-    arrays.move(edit right)
-    arrays.move(edit wrong)
-    arrays.move(edit also_wrong)
+    arrays.move_three(edit right, edit wrong, edit also_wrong)
   }) fails :wrong_size(WrongSize { array: 1, size: _, expected: 3 })
 
   expect order == [2, 0, 1] and right == [7, 8, 9] and wrong == plain.identity(size)
@@ -139,7 +134,7 @@ test "a wrong size is refused even if nothing would move" {
 test "a part of an array can be reordered, as can a list of arrays" {
   var order = [1, 0], columns: List<List<Int>> = [[1, 2, 3], [4, 5, 6]]
   reorder.apply_all(edit order, (edit arrays) => {
-    for edit column in columns { arrays.move(edit column[1..]) }
+    arrays.move_each(edit columns, (edit column, edit part) => part.move(edit column[1..]))
   })
 
   expect columns == [[1, 3, 2], [4, 6, 5]]

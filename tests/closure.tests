@@ -5,7 +5,7 @@ import reorder { Mover }
 import runtime
 import sim
 import tasks
-import ./four_calls { Call }
+import ./four_calls { Call, move_column }
 import ./plain
 
 // Rotating this many rows takes two whole batches of swaps, and a part of a third.
@@ -20,10 +20,7 @@ fn make_call(call: Call, arrays: fn(edit Mover)) {
 fn name_arrays(call: Call, usually: Size, slip: Int, then: Size) {
   var columns = List.filled(3, plain.identity(size)), calls = 0
   make_call(call, (edit arrays) => {
-    for edit column in columns[..if calls == slip { then } else { usually }] {
-      arrays.move(edit column)
-    }
-
+    arrays.move_each(edit columns[..if calls == slip { then } else { usually }], move_column)
     calls += 1
   })
 }
@@ -68,15 +65,20 @@ test "a closure may name any number of arrays, if it's the same each time" {
 
 test "a wide table keeps its rows through every batch, however its arrays are named" {
   call = each(Call.all)
-  var columns = List.filled(40, plain.identity(size))
+  rows = plain.identity(size)
+  var two = List.filled(2, rows), three = List.filled(3, rows), four = List.filled(4, rows)
+  var others = List.filled(31, rows)
   make_call(call, (edit arrays) => {
-    arrays.move_two(edit columns[0], edit columns[1])
-    arrays.move_three(edit columns[2], edit columns[3], edit columns[4])
-    arrays.move_four(edit columns[5], edit columns[6], edit columns[7], edit columns[8])
-    for edit column in columns[9..] { arrays.move(edit column) }
+    arrays.move_two(edit two[0], edit two[1], (edit second) => {
+      second.move_three(edit three[0], edit three[1], edit three[2], (edit third) => {
+        third.move_four(edit four[0], edit four[1], edit four[2], edit four[3], (edit fourth) => {
+          fourth.move_each(edit others, move_column)
+        })
+      })
+    })
   })
 
   order = plain.shaped(:rotated, size)
   expected = if call is :apply | :apply_swaps { order } else { plain.inverse(order) }
-  for column in columns { expect column == expected }
+  for column in two + three + four + others { expect column == expected }
 }

@@ -14,15 +14,13 @@ fn bytes_taken<I: IndexWord>(indices: [Int], convert: fn(Int) -> I) -> Int {
     reorder.apply(edit order, edit names) catch _ { refusals += 1 }
     reorder.undo(edit order, edit names) catch _ { refusals += 1 }
     reorder.apply_all(edit order, (edit arrays) => {
-      arrays.move(edit ids)
-      arrays.move(edit names)
+      arrays.move_two(edit ids, edit names)
     }) catch _ {
       refusals += 1
     }
 
     reorder.undo_all(edit order, (edit arrays) => {
-      arrays.move(edit ids)
-      arrays.move(edit names)
+      arrays.move_two(edit ids, edit names)
     }) catch _ {
       refusals += 1
     }

@@ -18,20 +18,14 @@ fn expect_plain_result<I: IndexWord>(order: [Int], convert: fn(Int) -> I) {
   var ids = copy rows, names = rows.map(row => "row {row}")
   for _ in 0..2 {
     expected = plain.applied(order, ids)
-    swaps.apply_all((edit arrays) => {
-      arrays.move(edit ids)
-      arrays.move(edit names)
-    })
+    swaps.apply_all((edit arrays) => arrays.move_two(edit ids, edit names))
 
     expect ids == expected and names == ids.map(row => "row {row}")
   }
 
   for _ in 0..2 {
     expected = plain.applied(plain.inverse(order), ids)
-    swaps.undo_all((edit arrays) => {
-      arrays.move(edit ids)
-      arrays.move(edit names)
-    })
+    swaps.undo_all((edit arrays) => arrays.move_two(edit ids, edit names))
 
     expect ids == expected and names == ids.map(row => "row {row}")
   }
@@ -65,8 +59,7 @@ test "swaps refuse an array of the wrong size before any array changes" {
   swaps = Swaps.of(rotation)
   var right = [7, 8, 9], wrong = [1, 2, 3, 4]
   expect swaps.apply_all((edit arrays) => {
-    arrays.move(edit right)
-    arrays.move(edit wrong)
+    arrays.move_two(edit right, edit wrong)
   }) fails :wrong_size(WrongSize { array: 1, size: 4, expected: 3 })
 
   expect swaps.undo(edit wrong) fails :wrong_size(WrongSize { array: 0, size: 4, expected: 3 })

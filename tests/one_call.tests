@@ -1,6 +1,8 @@
 // A closure names all of its arrays in one call, since a second call could name one of them again.
 
 import ./four_calls { Call }
+import ./moves { Move, Place }
+import ./plain
 
 test "an array that's named again in a later call is refused, with nothing changed" {
   var ids = [0, 1, 2], names = ['a', 'b', 'c']
@@ -12,4 +14,38 @@ test "an array that's named again in a later call is refused, with nothing chang
 
   expect ids == [0, 1, 2] and names == ['a', 'b', 'c']
   expect refusal is not none
+}
+
+// Makes these moves side by side. They all start from the same array, so most pairs share one.
+fn expect_once_or_refused(call: Call, order: [Int], place: Place, side_by_side: [Move]) {
+  rows = plain.identity(order.size)
+  var columns = List.filled(moves.column_count, rows)
+  refusal =
+    call.refusal(order, (edit arrays) => place.make(side_by_side, edit columns, edit arrays))
+  for at, column in columns {
+    is_moved = refusal is none and side_by_side.any(move => at < move.arrays)
+    expect column == if is_moved { call.reordered(order, rows) } else { rows }
+  }
+
+  expect (refusal is none) == (side_by_side.size <= 1)
+}
+
+test "whatever calls a closure makes, each array is reordered once or nothing changes" (
+  call: Call,
+  place: Place,
+  drawn: List<Move>,
+  size: u8,
+  seed: Int,
+) {
+  order = plain.shuffled(size, seed)
+  for count in 0..=drawn.size { expect_once_or_refused(call, order, place, drawn[..count]) }
+}
+
+test "every call is accepted alone, and no two are side by side, in any part" {
+  (call, first, size) = (each(Call.all), each(Move.all), each(0, 3))
+  order = plain.identity(size).map(at => (at + 1) % size)
+  for place in moves.places() {
+    expect_once_or_refused(call, order, place, [first])
+    for second in Move.all { expect_once_or_refused(call, order, place, [first, second]) }
+  }
 }

@@ -64,9 +64,11 @@ pub fn apply<I: IndexWord, T: Any>(edit order: [I], edit items: [T]) fails Refus
 //
 //     reorder.apply_all(edit order, (edit arrays) => arrays.move_two(edit names, edit prices))
 //
-// The closure is called many times. It has to move the same arrays every time, each of them once,
-// and should do nothing else. If it's a single call of `move_two`, `move_three` or `move_four`, the
-// compiler sees that no array is there twice. For more arrays, make several calls, or use `move`.
+// The closure is called many times. It has to name the same arrays every time, and should do
+// nothing else. It names them all in one call, so the compiler sees that none is there twice, and a
+// second call is refused. For more arrays, give that call a last closure, which names the rest.
+//
+//     arrays.move_four(edit a, edit b, edit c, edit d, (edit rest) => rest.move(edit e))
 pub fn apply_all<I: IndexWord>(edit order: [I], arrays: fn(edit Mover)) fails Refusal {
   claim identical(order, old order)
 

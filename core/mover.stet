@@ -3,6 +3,9 @@
 // The caller names its arrays in a closure, since they may be of any number and types. The closure
 // is called once to measure them, and then once for each batch of swaps, so that each array is
 // worked on in a tight loop of its own.
+//
+// An array that was named twice would lose its rows, and a slice has no address to compare. But the
+// compiler refuses an array that's in one call twice, so a closure may only make one call.
 
 import ./batch { Batch }
 import ./refusal { Refusal, WrongSize }
@@ -18,6 +21,8 @@ pub unique type Mover {
   pub readonly earlier: ProofOnly<List<(Int, Int)>> = proof_only([]),
   // How many arrays this call of the closure has named so far.
   arrays_named: Int = 0,
+  // Whether the closure, or the part of it that's running, has made its one call.
+  has_called: Bool = false,
   // These two are set while the arrays are measured, which is when there are no swaps.
   arrays_measured: Int = 0,
   refusal: Refusal? = none,
@@ -28,8 +33,9 @@ pub unique type Mover {
 // The array is still borrowed while `rest` runs, so naming it there again doesn't compile. Two
 // closures side by side wouldn't be as safe, since each could reach the same array through a port.
 pub fn Mover.move<T: Any>(edit self, edit items: [T], rest: fn(edit Mover) = no_more) {
+  @refuse_second_call()
   @move_items(edit items)
-  rest(edit self)
+  @move_part(rest)
 }
 
 // Like `move`, for two arrays.
@@ -39,9 +45,10 @@ pub fn Mover.move_two<A: Any, B: Any>(
   edit b: [B],
   rest: fn(edit Mover) = no_more,
 ) {
+  @refuse_second_call()
   @move_items(edit a)
   @move_items(edit b)
-  rest(edit self)
+  @move_part(rest)
 }
 
 // Like `move`, for three arrays.
@@ -52,10 +59,11 @@ pub fn Mover.move_three<A: Any, B: Any, C: Any>(
   edit c: [C],
   rest: fn(edit Mover) = no_more,
 ) {
+  @refuse_second_call()
   @move_items(edit a)
   @move_items(edit b)
   @move_items(edit c)
-  rest(edit self)
+  @move_part(rest)
 }
 
 // Like `move`, for four arrays.
@@ -67,11 +75,12 @@ pub fn Mover.move_four<A: Any, B: Any, C: Any, D: Any>(
   edit d: [D],
   rest: fn(edit Mover) = no_more,
 ) {
+  @refuse_second_call()
   @move_items(edit a)
   @move_items(edit b)
   @move_items(edit c)
   @move_items(edit d)
-  rest(edit self)
+  @move_part(rest)
 }
 
 // Has the arrays that `part` names in a table reordered, and then any that `rest` names.
@@ -85,8 +94,9 @@ pub fn Mover.move_table<T: Any>(
   part: pure fn(edit T, edit Mover),
   rest: fn(edit Mover) = no_more,
 ) {
-  part(edit table, edit self)
-  rest(edit self)
+  @refuse_second_call()
+  @move_part((edit arrays) => part(edit table, edit arrays))
+  @move_part(rest)
 }
 
 // Like `move_table`, for each entry of a list. An entry may be an array, or a whole table.
@@ -98,12 +108,30 @@ pub fn Mover.move_each<T: Any>(
   part: pure fn(edit T, edit Mover),
   rest: fn(edit Mover) = no_more,
 ) {
-  for edit entry in list { part(edit entry, edit self) }
-  rest(edit self)
+  @refuse_second_call()
+  for edit entry in list { @move_part((edit arrays) => part(edit entry, edit arrays)) }
+  @move_part(rest)
 }
 
 // The `rest` of a call that has no more arrays to name.
 pub fn no_more(edit _arrays: Mover) {}
+
+// Every call begins with this, and ends with a `move_part` of its rest.
+fn Mover.refuse_second_call(edit self) {
+  if not @has_called { return }
+  if not @batch.is_empty() {
+    panic("the closure made a second call that it didn't make at first")
+  }
+
+  @refusal = :second_call  // This replaces any wrong size.
+}
+
+// A part may make one call of its own. Even if it makes none, the call that it's in has been made.
+fn Mover.move_part(edit self, part: fn(edit Mover)) {
+  @has_called = false
+  part(edit self)
+  @has_called = true
+}
 
 // Measures one array, or makes the batch's swaps in it.
 fn Mover.move_items<T: Any>(edit self, edit items: [T]) {
@@ -136,7 +164,7 @@ fn Mover.measure(edit self, size: Size) {
   @arrays_measured += 1
 }
 
-// Fails unless every array has this size.
+// Fails if the closure makes a second call, or names an array of another size.
 internal fn Mover.checked(size: Size, arrays: fn(edit Mover)) -> Mover fails Refusal {
   var mover = Mover { size }
   arrays(edit mover)
@@ -158,6 +186,7 @@ internal fn Mover.flush(edit self, arrays: fn(edit Mover)) {
   if @batch.is_empty() { return }
   so_far: ProofOnly<List<(Int, Int)>> = proof_only(@earlier + @swaps())
   @arrays_named = 0
+  @has_called = false
   arrays(edit self)
   @earlier = so_far
   if @arrays_named != @arrays_measured { panic("the closure named fewer arrays than at first") }

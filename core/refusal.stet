@@ -5,6 +5,8 @@ pub type Refusal =
   // The index at this position of the list is also at an earlier one.
   | repeated(Int)
   | wrong_size(WrongSize)
+  // A closure, or a part of its call, made two calls side by side, which could share an array.
+  | second_call
 
 // An array that isn't as long as the order. The call's arrays are counted from 0.
 pub data WrongSize { array: Int, size: Size, expected: Size }
@@ -15,6 +17,7 @@ Refusal is Shown {
       :out_of_range(at) => "the index at position {at} is out of range"
       :repeated(at) => "the index at position {at} repeats an earlier one"
       :wrong_size(wrong) => "array {wrong.array} has size {wrong.size}, not {wrong.expected}"
+      :second_call => "the closure made a second call: name all of its arrays in one, as in arrays.move(edit a, (edit rest) => rest.move(edit b)), or with move_table or move_each"
     }
   }
 }

@@ -6,6 +6,7 @@ import runtime
 import sim
 import tasks
 import ./four_calls { Call, move_column }
+import ./moves { Move, Place }
 import ./plain
 
 // Rotating this many rows takes two whole batches of swaps, and a part of a third.
@@ -56,6 +57,39 @@ test "a closure that adds an array to any batch is stopped" {
     "the closure named more arrays than at first",
     () => name_arrays(call, usually, slip, 3),
   )
+}
+
+const late_second_call = "the closure made a second call that it didn't make at first"
+
+test "a closure that only makes its second call in a later batch is stopped" {
+  (call, rows) = (each(Call.all), each(3, size))
+  expect_panic(late_second_call, () => {
+    var order = plain.shaped(:rotated, rows), ids = plain.identity(rows), is_first = true
+    var names = ids.map(id => "row {id}")
+    call.make(edit order, (edit arrays) => {
+      if is_first {
+        arrays.move_two(edit ids, edit names)
+      } else {
+        arrays.move(edit ids)
+        arrays.move(edit ids)
+      }
+
+      is_first = false
+    })
+  })
+}
+
+test "so is one that makes it in a part, in any batch" {
+  (call, slip) = (each(Call.all), each(1..=3))
+  place = each(Place.closure, Place.rest_of(:one), Place.table_part, Place.entry_part)
+  expect_panic(late_second_call, () => {
+    var columns = List.filled(moves.column_count, plain.identity(size)), calls = 0
+    make_call(call, (edit arrays) => {
+      side_by_side: List<Move> = if calls == slip { [:one, :one] } else { [:two] }
+      place.make(side_by_side, edit columns, edit arrays)
+      calls += 1
+    })
+  })
 }
 
 test "a closure may name any number of arrays, if it's the same each time" {

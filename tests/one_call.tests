@@ -1,5 +1,6 @@
 // A closure names all of its arrays in one call, since a second call could name one of them again.
 
+import reorder { Refusal }
 import ./four_calls { Call }
 import ./moves { Move, Place }
 import ./plain
@@ -13,7 +14,43 @@ test "an array that's named again in a later call is refused, with nothing chang
   })
 
   expect ids == [0, 1, 2] and names == ['a', 'b', 'c']
-  expect refusal is not none
+  expect refusal == :second_call
+}
+
+// Names ids and names in two calls, in the closure itself and then in a part of a larger call.
+fn expect_second_call(call: Call, order: [Int], given_ids: [Int], given_names: [Char]) {
+  var ids = copy given_ids, names = copy given_names, days = copy given_ids
+  expect call.refusal(order, (edit arrays) => {
+    arrays.move(edit ids)
+    arrays.move(edit names)
+  }) == :second_call
+
+  expect call.refusal(order, (edit arrays) => arrays.move(edit days, (edit rest) => {
+    rest.move(edit ids)
+    rest.move(edit names)
+  })) == :second_call
+
+  expect ids == given_ids and names == given_names and days == given_ids
+}
+
+test "a second call is refused even if its arrays differ, or the order is empty" {
+  call = each(Call.all)
+  expect_second_call(call, [1, 2, 0], [0, 1, 2], ['a', 'b', 'c'])
+  expect_second_call(call, [], [], [])
+}
+
+test "a second call is reported before a wrong size on either side of it" {
+  call = each(Call.all)
+  expect_second_call(call, [1, 2, 0], [0, 1, 2], ['a', 'b'])
+  expect_second_call(call, [1, 2, 0], [0, 1], ['a', 'b', 'c'])
+}
+
+test "a second call is reported before a bad index" {
+  expect_second_call(each(Call.apply, Call.undo), [1, 2, each(1, 3)], [0, 1, 2], ['a', 'b', 'c'])
+}
+
+test "the refusal says what to write instead" {
+  expect "{Refusal.second_call}".contains("arrays.move(edit a, (edit rest) => rest.move(edit b))")
 }
 
 // Makes these moves side by side. They all start from the same array, so most pairs share one.
@@ -27,7 +64,7 @@ fn expect_once_or_refused(call: Call, order: [Int], place: Place, side_by_side: 
     expect column == if is_moved { call.reordered(order, rows) } else { rows }
   }
 
-  expect (refusal is none) == (side_by_side.size <= 1)
+  expect if side_by_side.size <= 1 { refusal is none } else { refusal == :second_call }
 }
 
 test "whatever calls a closure makes, each array is reordered once or nothing changes" (

@@ -1,7 +1,8 @@
 // While the indices have a spare bit, no call takes memory from the heap, even to move Texts.
 
-import reorder { IndexWord }
+import reorder { IndexWord, Mover, Swaps }
 import sim
+import ./four_calls { move_column }
 import ./plain
 
 // The bytes that the calls on an order take in all, whether they accept the list or refuse it.
@@ -51,6 +52,43 @@ test "nor on a large order of any shape" {
 
 test "nor on an order that's too long for 16-bit indices" {
   expect bytes_taken(plain.shuffled(100_000, 1), u32) == 0
+}
+
+test "nor on two million shuffled rows" {
+  set_time_limit(120s)
+  expect bytes_taken(plain.shuffled(2_000_000, 1), u32) == 0
+}
+
+type Tables { names: List<Text>, ids: List<Int>, columns: List<List<Int>> }
+
+fn Tables.move(edit self, edit arrays: Mover) {
+  arrays.move(edit @names, (edit rest) => {
+    rest.move_table(
+      edit @ids,
+      move_column,
+      (edit last) => last.move_each(edit @columns, move_column),
+    )
+  })
+}
+
+test "nor to name many arrays" {
+  (rows, given) = (plain.identity(300), plain.shuffled(300, 1))
+  swaps = Swaps.of(given)
+  var order = copy given
+  var tables = Tables {
+    names: rows.map(row => "row {row}"),
+    ids: rows,
+    columns: List.filled(40, rows),
+  }
+
+  bytes = sim.bytes_allocated(() => {
+    reorder.apply_all(edit order, (edit arrays) => tables.move(edit arrays))
+    reorder.undo_all(edit order, (edit arrays) => tables.move(edit arrays))
+    swaps.apply_all((edit arrays) => tables.move(edit arrays))
+    swaps.undo_all((edit arrays) => tables.move(edit arrays))
+  })
+
+  expect bytes == 0
 }
 
 test "nor to refuse a list" {

@@ -164,6 +164,19 @@ pub fn refuse_first(call: Call, edit order: [u32], edit names: [Text], edit pric
   make_call(call, edit order, (edit arrays) => arrays.move_two(edit names, edit prices))
 }
 
+// A second call is refused with nothing changed, whatever the sizes and the indices are. Only
+// `Swaps.of` can refuse sooner, since it's given the order before there's a closure.
+pub fn refuse_second_call(call: Call, edit order: [u32], edit names: [Text], edit prices: [Int]) {
+  claim fails
+  claim if call is :apply | :undo or is_order(old order) { fails :second_call }
+  claim order == old order and names == old names and prices == old prices
+
+  make_call(call, edit order, (edit arrays) => {
+    arrays.move(edit names)
+    arrays.move(edit prices)
+  })
+}
+
 // Every array ends up as the order says, whichever way it's read.
 pub fn place_rows(call: Call, edit order: [u32], edit names: [Text], edit prices: [Int]) {
   claim if succeeds and call.direction == :forward {
@@ -247,6 +260,29 @@ pub fn move_four_once(
   arrays.move_four(edit a, edit b, edit c, edit d)
 }
 
+// So does each array of a call that's made of parts.
+pub fn move_parts_once(edit arrays: Mover, edit a: [Text], edit b: List<Int>, edit c: [Int]) {
+  spec swaps = (old arrays).swaps()
+
+  claim is_swapped(a, old a, swaps) and is_swapped(b, old b, swaps)
+  claim is_swapped(c, old c, swaps)
+  claim arrays.swaps() == swaps
+
+  arrays.move(edit a, (edit rest) => {
+    rest.move_table(edit b, move_column, (edit last) => last.move(edit c))
+  })
+}
+
+pub fn move_each_once(edit arrays: Mover, edit columns: [List<Int>], edit a: [Text]) {
+  spec swaps = (old arrays).swaps()
+
+  claim every at, column in columns { is_swapped(column, (old columns)[at], swaps) }
+  claim is_swapped(a, old a, swaps)
+  claim arrays.swaps() == swaps
+
+  arrays.move_each(edit columns, move_column, (edit rest) => rest.move(edit a))
+}
+
 // Using swaps takes no memory from the heap, even to move Texts.
 pub fn replay_swaps(split: Swaps<u32>, edit names: [Text]) {
   claim never allocates
@@ -276,7 +312,7 @@ fn stay_off_the_heap<I: IndexWord>(
   }
 }
 
-// Nor does naming arrays, however many there are.
+// Naming arrays takes no heap memory, however many there are.
 pub fn name_many_arrays(
   edit arrays: Mover,
   edit a: [Text],

@@ -1,0 +1,18 @@
+#!/bin/sh
+# Runs each example in README.md, and expects what the comments on its print lines show.
+set -eu
+mkdir -p tmp
+trap 'rm -f tmp/readme.stet' EXIT
+
+count=$(grep -c '^```stet$' README.md)
+for number in $(seq "$count"); do
+  # Inside the package, it's imported without a scope.
+  awk -v wanted="$number" '/^```/ { inside = /stet/ && ++seen == wanted; next } inside' README.md |
+    sed 's|^import local/|import |' > tmp/readme.stet
+  shown=$(sed -n 's|.*Console\.print.*  // ||p' tmp/readme.stet)
+  printed=$(stet run tmp/readme.stet)
+  if [ "$printed" != "$shown" ]; then
+    echo "example $number printed: $printed"
+    exit 1
+  fi
+done

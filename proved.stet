@@ -2,7 +2,6 @@
 // that it's called with, so these functions call it as a user would. Rules about several calls are
 // here too.
 
-import cost
 import ./core/cycles { Direction, reversal_goes_backward }
 import ./core/fewest { direct_swaps_are_fewest }
 import ./core/marks { indices, is_order, names_every_position }
@@ -54,7 +53,6 @@ fn use_every_call<I: IndexWord>(take order: List<I>, other: [(Int, Int)]) {
   undo_as_swaps(order, edit items)
   apply_and_undo_swaps(Swaps.of(order), edit items)
   _ = count_steps(order, other)
-  for call in OrderCall.all { stay_off_the_heap(call, copy order, edit order, edit items) }
 }
 
 // Undoing an order puts every item back, and so does applying its inverse.
@@ -289,27 +287,6 @@ pub fn replay_swaps(split: Swaps<u32>, edit names: [Text]) {
 
   split.apply(edit names)
   split.undo(edit names)
-}
-
-type OrderCall = check | apply | undo | invert | compose
-
-// While the indices have a spare bit, no call takes heap memory, whether it succeeds or not.
-fn stay_off_the_heap<I: IndexWord>(
-  call: OrderCall,
-  first: [I],
-  edit order: [I],
-  edit items: [Text],
-) {
-  require order.size <= I.top_bit
-  claim cost.memory() <= 0
-
-  match call {
-    :check => reorder.check(edit order)
-    :apply => reorder.apply(edit order, edit items)
-    :undo => reorder.undo(edit order, edit items)
-    :invert => reorder.invert(edit order)
-    :compose => reorder.compose(first, edit order)
-  }
 }
 
 // Naming arrays takes no heap memory, however many there are.

@@ -18,6 +18,14 @@ None.
    reordered exactly once. A second call beside the first is refused, in the closure or in any part
    of its call, and an array that's anywhere in the one call twice doesn't compile.
 8. A refusal leaves my list and every array as I gave them.
+9. After picks are applied, the front holds just the rows that I picked, in my order. No row anywhere
+   is split, lost or duplicated, and undoing puts every row back. Where the other rows go depends
+   only on the picks.
+10. Rules 1, 3, 7 and 8 hold for picks too, and so do 5 for their swap steps and 6 for their memory.
+    For picks, the count of rows sets the range, every array's size and whether there's a spare bit.
+11. A call that takes an order refuses a partial list.
+12. Picks take at worst linear time in the rows and the picks, and a few are cheap however large the
+    table is.
 
 ## Other rules
 - If a call has several faults, a closure's second call is reported first, then the first wrong
@@ -25,6 +33,8 @@ None.
   one. `compose` looks at `second` before `first`, and its refusal doesn't say which list it's about.
 - A call that names no arrays, such as `move_each` of an empty list, is still the closure's one call.
 - An empty list is a valid order, for empty arrays.
+- More picks than rows aren't a wrong size. They're refused for the pick that's out of range or repeats.
 - A closure that resizes an array partway through a call panics, and so does one that names more or
   fewer arrays than at first. The list may then still hold marks, and the arrays be half moved.
-- The same order always gives the same swap steps, but which ones isn't promised between versions.
+- The same order or picks always give the same swap steps, but which ones isn't promised between
+  versions.

@@ -4,7 +4,10 @@
 // An order is a list of integers that has each index from 0 to its size - 1 once. `order[i]` is the
 // position that the item for position `i` comes from, so [2, 0, 1] turns a, b, c into c, a, b.
 //
-// Most calls take the order with `edit`, since they keep their visited marks in its top bits. They
+// Picks are different row numbers, given with the table's count of rows. They're like the start of
+// an order, so [2, 0] brings c, a to the front of a, b, c, d.
+//
+// Most calls take the list with `edit`, since they keep their visited marks in its top bits. They
 // hand it back exactly as it was, unless they say that they change it.
 
 pub module
@@ -14,6 +17,7 @@ import ./core/index_word
 import ./core/marks { Marks }
 import ./core/mover
 import ./core/permute { is_gathered, items_land }
+import ./core/picks { mark_picked }
 import ./core/refusal
 import ./core/swap_lists { is_swapped, swaps_chain }
 import ./core/swaps
@@ -130,4 +134,10 @@ pub fn compose<I: IndexWord>(first: [I], edit second: [I]) fails Refusal {
   }
 
   algebra.compose(first, edit second)
+}
+
+// Fails unless the picks are different rows of a table that has this many. The other calls check
+// their picks too, so there's no need to call this first.
+pub fn check_picks<I: IndexWord>(edit picks: [I], rows: Size) fails Refusal {
+  mark_picked(edit picks, rows).clear(edit picks)
 }

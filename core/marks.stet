@@ -61,7 +61,7 @@ pub fn Marks.check_other<I: IndexWord>(take self, edit order: [I], other: [I]) f
   claim every at in 0..order.size { identical(order[at], @entry(old order, at)) }
 
   spec given_marks = self
-  check_range(other) catch refusal {
+  check_range(other, other.size) catch refusal {
     @clear(edit order)
     fail refusal
   }
@@ -88,18 +88,40 @@ pub fn Marks.clear<I: IndexWord>(take self, edit order: [I]) {
   if self is :in_place { unmark_all(edit order) }
 }
 
+// Marks for a list that has passed `check_range`, with none set yet.
+pub fn Marks.blank<I: IndexWord>(order: [I], rows: Size) -> Marks {
+  if u64(rows) <= I.top_bit { :in_place } else { :aside(room_for(min(order.size, rows))) }
+}
+
+// The index at a position, whether it's marked or not.
+pub inline fn Marks.index_at<I: IndexWord>(self, order: [I], at: Int) -> Int {
+  if self is :in_place { index_in(order[at]) } else { Int(order[at].bits()) }
+}
+
+// Marks a position, and returns false if it was marked already.
+pub inline fn Marks.add<I: IndexWord>(edit self, edit order: [I], at: Int) -> Bool {
+  if edit self is :aside(aside) { return aside.add(at) }
+
+  entry = order[at]
+  order[at] = entry.marked()
+  not entry.is_marked()
+}
+
+// Like `clear`, but the marks can be used again.
+pub fn Marks.remove_all<I: IndexWord>(edit self, edit order: [I]) {
+  if edit self is :aside(aside) { aside.clear() } else { unmark_all(edit order) }
+}
+
 fn has_spare_bit<I: IndexWord>(order: [I]) -> Bool { u64(order.size) <= I.top_bit }
 
 // The index in an entry whose top bit is borrowed.
 fn index_in<I: IndexWord>(entry: I) -> Int { Int(entry.unmarked().bits()) }
 
 // This has to pass before any bit is borrowed, or a bad index's top bit would be taken for a mark.
-fn check_range<I: IndexWord>(order: [I]) fails Refusal {
-  claim succeeds == is_in_range(order)
+pub fn check_range<I: IndexWord>(order: [I], rows: Size) fails Refusal {
+  claim succeeds == is_in_range(order, rows)
 
-  if order.find_where(entry => entry.bits() >= u64(order.size)) is some(at) {
-    fail :out_of_range(at)
-  }
+  if order.find_where(entry => entry.bits() >= u64(rows)) is some(at) { fail :out_of_range(at) }
 }
 
 fn mark_in_place<I: IndexWord>(edit order: [I]) fails Refusal {
@@ -111,7 +133,7 @@ fn mark_in_place<I: IndexWord>(edit order: [I]) fails Refusal {
     every entry in order { entry.is_marked() }
   }
 
-  check_range(order)
+  check_range(order, order.size)
   grouped = order.size - order.size % group_size
   for number in 0..order.size / group_size {
     at = number * group_size
@@ -159,8 +181,8 @@ pub fn mark_aside<I: IndexWord>(order: [I]) -> BitSet fails Refusal {
     every at in 0..order.size { result.has(at) }
   }
 
-  check_range(order)
-  var marks = BitSet.of_words(List.filled(order.size.ceil_div(64), u64(0)))
+  check_range(order, order.size)
+  var marks = room_for(order.size)
   for at, entry in order {
     invariant is_distinct_up_to(order, at)
     invariant every index: Int { marks.has(index) == is_named_before(order, at, index) }
@@ -171,6 +193,9 @@ pub fn mark_aside<I: IndexWord>(order: [I]) -> BitSet fails Refusal {
   proof names_every_position(order)
   marks
 }
+
+// An empty set that won't have to grow.
+fn room_for(size: Size) -> BitSet { BitSet.of_words(List.filled(size.ceil_div(64), u64(0))) }
 
 // Like Marks.visit, for the marks from mark_aside.
 pub inline fn visit_aside<I: IndexWord>(order: [I], edit marks: BitSet, at: Int) -> Int? {
@@ -188,11 +213,11 @@ pub spec fn indices<I: IndexWord>(order: [I]) -> [Int] {
 
 // No index is out of range, and none is repeated.
 pub spec fn is_order<I: IndexWord>(order: [I]) -> Bool {
-  is_in_range(order) and is_distinct_up_to(order, order.size)
+  is_in_range(order, order.size) and is_distinct_up_to(order, order.size)
 }
 
-spec fn is_in_range<I: IndexWord>(order: [I]) -> Bool {
-  every entry in order { entry.bits() < order.size }
+pub spec fn is_in_range<I: IndexWord>(order: [I], rows: Int) -> Bool {
+  every entry in order { entry.bits() < rows }
 }
 
 spec fn is_distinct_up_to<I: IndexWord>(order: [I], end: Int) -> Bool {

@@ -1,6 +1,7 @@
 // Why a call was refused. A call that's refused has changed nothing.
 pub type Refusal =
-  // The index at this position of the list is negative, or isn't less than the list's size.
+  // The index at this position of the list is negative, or isn't less than the count of rows.
+  // For an order, that's the list's size.
   | out_of_range(Int)
   // The index at this position of the list is also at an earlier one.
   | repeated(Int)
@@ -8,7 +9,7 @@ pub type Refusal =
   // A closure, or a part of its call, made two calls side by side, which could share an array.
   | second_call
 
-// An array that isn't as long as the order. The call's arrays are counted from 0.
+// An array that doesn't have an item for each row. The call's arrays are counted from 0.
 pub data WrongSize { array: Int, size: Size, expected: Size }
 
 Refusal is Shown {

@@ -4,13 +4,15 @@
 import random
 import reorder { Refusal }
 
-pub fn refusal(order: [Int]) -> Refusal? {
-  for at, index in order {
-    if index < 0 or index >= order.size { return :out_of_range(at) }
+pub fn refusal(order: [Int]) -> Refusal? { picks_refusal(order, order.size) }
+
+pub fn picks_refusal(picks: [Int], rows: Size) -> Refusal? {
+  for at, index in picks {
+    if index < 0 or index >= rows { return :out_of_range(at) }
   }
 
   var seen = Set<Int>()
-  for at, index in order {
+  for at, index in picks {
     if not seen.add(index) { return :repeated(at) }
   }
 
@@ -45,6 +47,10 @@ pub fn shuffled(size: Size, seed: Int) -> List<Int> {
   order
 }
 
+pub fn shuffled_picks(size: Size, rows: Size, seed: Int) -> List<Int> {
+  copy shuffled(rows, seed)[..size]
+}
+
 // Orders whose cycles are long or short, and whose links are near, far or both.
 pub type Shape =
   | shuffled
@@ -71,10 +77,13 @@ pub fn shaped(shape: Shape, size: Size) -> List<Int> {
 }
 
 // Every list of this size whose entries are from -1 to the size, so one too far at each end.
-pub fn all_lists(size: Size) -> List<List<Int>> {
+pub fn all_lists(size: Size) -> List<List<Int>> { all_pick_lists(size, size) }
+
+// The same, with entries from -1 to the count of rows.
+pub fn all_pick_lists(size: Size, rows: Size) -> List<List<Int>> {
   var lists: List<List<Int>> = [[]]
   for _ in 0..size {
-    lists = lists.flat_map(list => List.filled_by(size + 2, n => list + [n - 1]))
+    lists = lists.flat_map(list => List.filled_by(rows + 2, n => list + [n - 1]))
   }
 
   lists

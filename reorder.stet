@@ -141,3 +141,17 @@ pub fn compose<I: IndexWord>(first: [I], edit second: [I]) fails Refusal {
 pub fn check_picks<I: IndexWord>(edit picks: [I], rows: Size) fails Refusal {
   mark_picked(edit picks, rows).clear(edit picks)
 }
+
+// Brings the picked items to the front of one array, so that position i gets the item that was at
+// `picks[i]`. An item in the front that isn't picked goes to a place that a picked one left, and
+// all others stay where they are.
+pub fn apply_picks<I: IndexWord, T: Any>(edit picks: [I], rows: Size, edit items: [T])
+    fails Refusal {
+  apply_picks_all(edit picks, rows, (edit arrays) => arrays.move(edit items))
+}
+
+// Does that to several arrays together, and takes the same kind of closure as `apply_all`.
+pub fn apply_picks_all<I: IndexWord>(edit picks: [I], rows: Size, arrays: fn(edit Mover))
+    fails Refusal {
+  permute.picked_rows(edit picks, rows, arrays)
+}

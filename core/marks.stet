@@ -98,6 +98,10 @@ pub inline fn Marks.index_at<I: IndexWord>(self, order: [I], at: Int) -> Int {
   if self is :in_place { index_in(order[at]) } else { Int(order[at].bits()) }
 }
 
+pub inline fn Marks.is_set<I: IndexWord>(self, order: [I], at: Int) -> Bool {
+  if self is :aside(aside) { aside.has(at) } else { order[at].is_marked() }
+}
+
 // Marks a position, and returns false if it was marked already.
 pub inline fn Marks.add<I: IndexWord>(edit self, edit order: [I], at: Int) -> Bool {
   if edit self is :aside(aside) { return aside.add(at) }

@@ -1,10 +1,12 @@
-// Checks an order and the caller's arrays, and then moves the arrays along the order's cycles.
+// Checks an order or picks, and the caller's arrays, and then moves the arrays as the list says.
 
 import ./batch { Batch }
+import ./chains { PickWalk }
 import ./cycles { Direction, Walk, moves_by }
 import ./index_word { IndexWord }
 import ./marks { Marks, indices, is_order }
 import ./mover { Mover }
+import ./picks { mark_picked }
 import ./refusal { Refusal }
 import ./swap_lists { is_swapped }
 import ./walkers
@@ -42,6 +44,15 @@ inline fn fill<I: IndexWord>(
   has_more = walk.fill(edit batch, edit in_place, edit order)
   marks = in_place  // This changes nothing, but lets the proof follow the marks.
   has_more
+}
+
+// Like `arrays`, for picks.
+pub fn picked_rows<I: IndexWord>(edit picks: [I], rows: Size, each_array: fn(edit Mover))
+    fails Refusal {
+  var mover = Mover.checked(rows, each_array)
+  var marks = mark_picked(edit picks, rows)
+  var walk = PickWalk()
+  while walk.fill(edit mover.batch, edit marks, edit picks) { mover.flush(each_array) }
 }
 
 // Each item of `after` is the item of `before` that the order names for its position.

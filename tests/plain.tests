@@ -21,6 +21,20 @@ pub fn picks_refusal(picks: [Int], rows: Size) -> Refusal? {
 
 pub fn applied<T: Copy>(order: [Int], items: [T]) -> List<T> { order.map(from => items[from]) }
 
+// The whole order that does what these picks do.
+pub fn padded(picks: [Int], rows: Size) -> List<Int> {
+  picked = Set.of(picks)
+  var order = picks + identity(rows)[picks.size..]
+  for row in 0..picks.size {
+    if picked.has(row) { continue }
+    var place = picks[row]
+    while place < picks.size { place = picks[place] }
+    order[place] = row
+  }
+
+  order
+}
+
 pub fn inverse(order: [Int]) -> List<Int> {
   var result = List.filled(order.size, 0)
   for at, index in order { result[index] = at }

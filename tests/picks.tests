@@ -1,0 +1,135 @@
+import reorder { IndexWord, Refusal, WrongSize }
+import ./plain
+
+const letters: [Char] = ['a', 'b', 'c', 'd', 'e', 'f']
+
+fn refusal_of(call: fn() fails Refusal) -> Refusal? {
+  call() catch refusal { return refusal }
+  none
+}
+
+// Expects the picks to arrange the rows like this, or to be refused for this reason, in every call.
+fn expect_result<I: IndexWord + Equal>(given: [I], arranged: [Int], refusal: Refusal?) {
+  rows = arranged.size
+  var picks = copy given, alone = plain.identity(rows)
+  var ids = copy alone, names = ids.map(id => "row {id}")
+
+  expect refusal_of(() => reorder.apply_picks(edit picks, rows, edit alone)) == refusal
+  expect picks == given and alone == arranged
+  expect refusal_of(() => {
+    reorder.apply_picks_all(
+      edit picks,
+      rows,
+      (edit arrays) => arrays.move_two(edit ids, edit names),
+    )
+  }) == refusal
+
+  expect picks == given and ids == arranged and names == ids.map(id => "row {id}")
+}
+
+fn expect_letters(picks: [Int], arranged: Str) {
+  expect_result(picks, arranged.bytes.map(letter => Int(letter - 'a')), none)
+}
+
+fn expect_plain_result<I: IndexWord + Equal>(picks: [Int], rows: Size, convert: fn(Int) -> I) {
+  refusal = plain.picks_refusal(picks, rows)
+  arranged = if refusal is none { plain.padded(picks, rows) } else { plain.identity(rows) }
+  expect_result(picks.map(convert), arranged, refusal)
+}
+
+test "picked rows come to the front, and those that they displace go where they were" {
+  expect_letters([4, 1], "ebcdaf")
+  expect_letters([5, 3], "fdcbea")
+  expect_letters([2, 0, 5], "cafdeb")
+  expect_letters([1, 3, 4], "bdeacf")
+  expect_letters([1, 0, 4], "baedcf")
+}
+
+test "there may be no picks, or one for every row" {
+  expect_letters([], "abcdef")
+  expect_letters([0, 1], "abcdef")
+  expect_letters([], "")
+  expect_letters([1, 2, 0], "bca")
+}
+
+test "bad picks are refused with nothing changed" {
+  six = plain.identity(6)
+  expect_result([4, 1, 4], six, :repeated(2))
+  expect_result([5, 0, 0, 5], six, :repeated(2))
+  expect_result([0, 5, 5, 0], six, :repeated(2))
+  expect_result([3, 3, 6], six, :out_of_range(2))
+  expect_result([-1], six, :out_of_range(0))
+  expect_result([0, 1, 2, 1], [0, 1, 2], :repeated(3))
+  expect_result([0], [], :out_of_range(0))
+  expect_result([u8(72), 200], plain.identity(128), :out_of_range(1))
+}
+
+test "the table may have more rows than the index type can count" {
+  var arranged = [255, 0, 128] + plain.identity(1000)[3..]
+  (arranged[128], arranged[255]) = (2, 1)
+  expect_result([u8(255), 0, 128], arranged, none)
+}
+
+test "every short list of picks gets the plain result" {
+  (size, rows) = (each(0..=4), each(0..=5))
+  for picks in plain.all_pick_lists(size, rows) { expect_plain_result(picks, rows, n => n) }
+}
+
+test "so does every way to pick from six rows" {
+  size = each(0..=6)
+  for order in plain.all_orders(6) { expect_plain_result(order[..size], 6, u8) }
+}
+
+test "every type of index can pick" (seed: Int, size: u8) {
+  (picks, rows) = (plain.shuffled_picks(size % 129, 128, seed), each(128, 129))
+  expect_plain_result(picks, rows, u8)
+  expect_plain_result(picks, rows, u16)
+  expect_plain_result(picks, rows, u32)
+  expect_plain_result(picks, rows, u64)
+  expect_plain_result(picks, rows, i8)
+  expect_plain_result(picks, rows, i16)
+  expect_plain_result(picks, rows, i32)
+  expect_plain_result(picks, rows, n => n)
+}
+
+test "picks may need their top bit" (seed: Int, size: u8, at: u8, row: u8) {
+  var picks = plain.shuffled_picks(Int(size) + 1, 256, seed)
+  expect_plain_result(picks, 256, u8)
+  picks[Int(at) % picks.size] = row
+  expect_plain_result(picks, 300, u8)
+}
+
+test "16-bit picks work with a spare bit or without" {
+  rows = each(32_768, 32_769, 65_536)
+  expect_plain_result(plain.shuffled_picks(rows - 100, rows, 1), rows, u16)
+}
+
+test "picks of any shape work, from a few rows to all of them" {
+  picks = copy plain.shaped(each(plain.Shape.all), 2000)[..each(20, 128, 129, 1000, 1999, 2000)]
+  expect_plain_result(picks, 2000, u32)
+  expect_plain_result(picks.sorted(), 2000, u32)
+}
+
+test "one array of the wrong size is refused, even if it's as long as the picks" {
+  size = each(2, 5, 7)
+  var picks = [4, 1], ids = plain.identity(size)
+  wrong = Refusal.wrong_size(WrongSize { array: 0, size, expected: 6 })
+  expect refusal_of(() => reorder.apply_picks(edit picks, 6, edit ids)) == wrong
+  expect picks == [4, 1] and ids == plain.identity(size)
+}
+
+test "the calls that take an order still refuse a partial list" {
+  var order = [4, 1], names = copy letters
+  expect refusal_of(() => reorder.apply(edit order, edit names))
+    == :wrong_size(WrongSize { array: 0, size: 6, expected: 2 })
+  expect reorder.check(edit order) fails :out_of_range(0)
+  expect order == [4, 1] and names == letters
+}
+
+unique type Ticket { number: Int }
+
+test "items that can't be copied can be picked" {
+  var picks = [2], tickets = List.filled_by(3, number => Ticket { number })
+  reorder.apply_picks(edit picks, 3, edit tickets)
+  expect tickets.map(ticket => ticket.number) == [2, 1, 0]
+}

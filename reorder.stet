@@ -153,5 +153,17 @@ pub fn apply_picks<I: IndexWord, T: Any>(edit picks: [I], rows: Size, edit items
 // Does that to several arrays together, and takes the same kind of closure as `apply_all`.
 pub fn apply_picks_all<I: IndexWord>(edit picks: [I], rows: Size, arrays: fn(edit Mover))
     fails Refusal {
-  permute.picked_rows(edit picks, rows, arrays)
+  permute.picked_rows(edit picks, rows, :forward, arrays)
+}
+
+// Reverses `apply_picks`, so the array still has to have all of its rows.
+pub fn undo_picks<I: IndexWord, T: Any>(edit picks: [I], rows: Size, edit items: [T])
+    fails Refusal {
+  undo_picks_all(edit picks, rows, (edit arrays) => arrays.move(edit items))
+}
+
+// Reverses `apply_picks_all`, and takes the same kind of closure.
+pub fn undo_picks_all<I: IndexWord>(edit picks: [I], rows: Size, arrays: fn(edit Mover))
+    fails Refusal {
+  permute.picked_rows(edit picks, rows, :backward, arrays)
 }

@@ -5,24 +5,38 @@
 //
 // Going forward, a chain's first item is pushed along it to its end, so its links have to be taken
 // in order. That's why picks can't use an order's walk, which starts anywhere.
+//
+// Going backward, each item of a stretch passes through its start on the way home. The item from
+// the chain's end waits there, until the stretch that leads to that start takes it further back.
 
 import ./batch { Batch }
+import ./cycles { Direction }
 import ./index_word { IndexWord }
 import ./marks { Marks }
 
-// A pass tries each position in the front as a start.
+// A pass tries each position in the front as a start. Going forward takes the first two.
 type Pass =
   // A position is marked until its row has been fetched, and can then fetch its own pick.
   | chains
   // What's still marked after that is on a cycle, and has yet to be visited.
   | cycles
+  // Every position is marked until it's visited.
+  | backward
 
 // Gives the steps for some picks, a batch at a time. There's one for each pick, less one for each
 // cycle.
 pub type PickWalk { pass: Pass, start: Int = 0, at: Int = 0 }
 
 // Takes over the marks that `mark_picked` left.
-pub fn PickWalk.new() -> PickWalk { PickWalk { pass: :chains } }
+pub fn PickWalk.new<I: IndexWord>(
+  edit marks: Marks,
+  edit picks: [I],
+  direction: Direction,
+) -> PickWalk {
+  if direction == :forward { return PickWalk { pass: :chains } }
+  for at in 0..picks.size { _ = marks.add(edit picks, at) }
+  PickWalk { pass: :backward }
+}
 
 // Replaces the batch with the next swaps, and returns false if there are none left. By then, no
 // mark is left either.
@@ -62,7 +76,7 @@ inline fn PickWalk.fetch<I: IndexWord>(
   if next < @start { @at = next } else { @next_start() }
 }
 
-// Takes one link of a cycle.
+// Takes one link of a cycle, or of any stretch when going backward.
 inline fn PickWalk.visit<I: IndexWord>(
   edit self,
   edit batch: Batch,
@@ -70,9 +84,11 @@ inline fn PickWalk.visit<I: IndexWord>(
   edit picks: [I],
 ) {
   next = marks.visit(edit picks, @at) else return @next_start()
-  if next == @start { return @next_start() }
-  batch.push(@at, next)
-  @at = next
+  if next != @start {
+    batch.push(if @pass == :cycles { @at } else { @start }, next)
+  }
+
+  if @start < next < picks.size { @at = next } else { @next_start() }
 }
 
 inline fn PickWalk.next_start(edit self) {

@@ -47,11 +47,15 @@ inline fn fill<I: IndexWord>(
 }
 
 // Like `arrays`, for picks.
-pub fn picked_rows<I: IndexWord>(edit picks: [I], rows: Size, each_array: fn(edit Mover))
-    fails Refusal {
+pub fn picked_rows<I: IndexWord>(
+  edit picks: [I],
+  rows: Size,
+  direction: Direction,
+  each_array: fn(edit Mover),
+) fails Refusal {
   var mover = Mover.checked(rows, each_array)
   var marks = mark_picked(edit picks, rows)
-  var walk = PickWalk()
+  var walk = PickWalk(edit marks, edit picks, direction)
   while walk.fill(edit mover.batch, edit marks, edit picks) { mover.flush(each_array) }
 }
 

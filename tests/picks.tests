@@ -25,6 +25,14 @@ fn expect_result<I: IndexWord + Equal>(given: [I], arranged: [Int], refusal: Ref
   }) == refusal
 
   expect picks == given and ids == arranged and names == ids.map(id => "row {id}")
+
+  expect refusal_of(() => reorder.undo_picks(edit picks, rows, edit alone)) == refusal
+  expect picks == given and alone == plain.identity(rows)
+  expect refusal_of(() => {
+    reorder.undo_picks_all(edit picks, rows, (edit arrays) => arrays.move_two(edit ids, edit names))
+  }) == refusal
+
+  expect picks == given and ids == alone and names == ids.map(id => "row {id}")
 }
 
 fn expect_letters(picks: [Int], arranged: Str) {
@@ -115,6 +123,7 @@ test "one array of the wrong size is refused, even if it's as long as the picks"
   var picks = [4, 1], ids = plain.identity(size)
   wrong = Refusal.wrong_size(WrongSize { array: 0, size, expected: 6 })
   expect refusal_of(() => reorder.apply_picks(edit picks, 6, edit ids)) == wrong
+  expect refusal_of(() => reorder.undo_picks(edit picks, 6, edit ids)) == wrong
   expect picks == [4, 1] and ids == plain.identity(size)
 }
 

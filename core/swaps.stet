@@ -1,19 +1,21 @@
-// An order that has been split into swaps once, to be used many times.
+// An order or picks that have been split into swaps once, to be used many times.
 
 import ./batch { Batch }
+import ./chains { PickWalk }
 import ./cycles { Walk, moves_by }
 import ./index_word { IndexWord }
 import ./links { ReadOnly }
 import ./marks
 import ./mover { Mover }
+import ./picks { mark_picked }
 import ./refusal { Refusal }
 import ./swap_lists { is_swapped, is_within, reversal_undoes, swaps_chain }
 import ./walkers
 
-// The fewest swaps that do what an order does. Using them needs no marks and no second check of the
-// order, so they can be shared between readers.
+// The fewest swaps that do what an order or picks do. Using them needs no marks and no second check
+// of the list, so they can be shared between readers.
 pub type Swaps<I: IndexWord> {
-  // The size of the order, which every array must have.
+  // The count of rows, which every array must have.
   pub readonly size: Size,
   // Pairs of positions that trade items, in the order in which they do.
   pub readonly steps: List<(I, I)>,
@@ -47,7 +49,19 @@ pub fn Swaps.of(order: [I]) -> Swaps<I> fails Refusal {
   Swaps { size: order.size, steps }
 }
 
-// Does what `reorder.apply` does with the order.
+// Checks picks for a table that has this many rows, and splits them. They're only read, so this
+// keeps its marks in a copy.
+pub fn Swaps.of_picks(picks: [I], rows: Size) -> Swaps<I> fails Refusal {
+  var lent = copy picks
+  var marks = mark_picked(edit lent, rows)
+  var walk = PickWalk(edit marks, edit lent, :forward)
+  var batch = Batch(), steps = List<(I, I)>()
+  while walk.fill(edit batch, edit marks, edit lent) { add_steps(edit steps, batch.swaps()) }
+
+  Swaps { size: rows, steps }
+}
+
+// Does what `reorder.apply` does with the order, or `apply_picks` with the picks.
 pub fn Swaps.apply<I: IndexWord, T: Any>(self, edit items: [T]) fails Refusal {
   claim succeeds == (items.size == @size)
   claim if succeeds {
@@ -71,7 +85,7 @@ pub fn Swaps.apply<I: IndexWord, T: Any>(self, edit items: [T]) fails Refusal {
   prove made == positions(@steps)
 }
 
-// Does what `reorder.apply_all` does with the order, and takes the same kind of closure.
+// Does that to several arrays together, and takes the same kind of closure as `reorder.apply_all`.
 pub fn Swaps.apply_all(self, arrays: fn(edit Mover)) fails Refusal {
   var mover = Mover.checked(@size, arrays)
   for done, (a, b) in @steps {

@@ -1,4 +1,4 @@
-import reorder { IndexWord, Refusal, WrongSize }
+import reorder { IndexWord, Refusal, Swaps, WrongSize }
 import ./plain
 
 const letters: [Char] = ['a', 'b', 'c', 'd', 'e', 'f']
@@ -9,7 +9,12 @@ fn refusal_of(call: fn() fails Refusal) -> Refusal? {
 }
 
 // Expects the picks to arrange the rows like this, or to be refused for this reason, in every call.
-fn expect_result<I: IndexWord + Equal>(given: [I], arranged: [Int], refusal: Refusal?) {
+fn expect_result<I: IndexWord + Equal>(picks: [I], arranged: [Int], refusal: Refusal?) {
+  expect_in_place(picks, arranged, refusal)
+  expect_as_swaps(picks, arranged, refusal)
+}
+
+fn expect_in_place<I: IndexWord + Equal>(given: [I], arranged: [Int], refusal: Refusal?) {
   rows = arranged.size
   var picks = copy given, alone = plain.identity(rows)
   var ids = copy alone, names = ids.map(id => "row {id}")
@@ -35,8 +40,29 @@ fn expect_result<I: IndexWord + Equal>(given: [I], arranged: [Int], refusal: Ref
   expect picks == given and ids == alone and names == ids.map(id => "row {id}")
 }
 
-fn expect_letters(picks: [Int], arranged: Str) {
+fn expect_as_swaps<I: IndexWord>(picks: [I], arranged: [Int], refusal: Refusal?) {
+  rows = arranged.size
+  swaps = Swaps.of_picks(picks, rows) catch found {
+    expect refusal == found
+    return
+  }
+
+  expect refusal is none
+  expect swaps.size == rows and swaps.steps.size == rows - plain.cycle_count(arranged)
+
+  var alone = plain.identity(rows), ids = copy alone, names = ids.map(id => "row {id}")
+  swaps.apply(edit alone)
+  swaps.apply_all((edit arrays) => arrays.move_two(edit ids, edit names))
+  expect alone == arranged and ids == arranged and names == ids.map(id => "row {id}")
+
+  swaps.undo(edit alone)
+  swaps.undo_all((edit arrays) => arrays.move_two(edit ids, edit names))
+  expect alone == plain.identity(rows) and ids == alone and names == ids.map(id => "row {id}")
+}
+
+fn expect_letters(picks: [Int], arranged: Str, swap_count: Int) {
   expect_result(picks, arranged.bytes.map(letter => Int(letter - 'a')), none)
+  expect Swaps.of_picks(picks, arranged.size).steps.size == swap_count
 }
 
 fn expect_plain_result<I: IndexWord + Equal>(picks: [Int], rows: Size, convert: fn(Int) -> I) {
@@ -46,18 +72,18 @@ fn expect_plain_result<I: IndexWord + Equal>(picks: [Int], rows: Size, convert: 
 }
 
 test "picked rows come to the front, and those that they displace go where they were" {
-  expect_letters([4, 1], "ebcdaf")
-  expect_letters([5, 3], "fdcbea")
-  expect_letters([2, 0, 5], "cafdeb")
-  expect_letters([1, 3, 4], "bdeacf")
-  expect_letters([1, 0, 4], "baedcf")
+  expect_letters([4, 1], "ebcdaf", 1)
+  expect_letters([5, 3], "fdcbea", 2)
+  expect_letters([2, 0, 5], "cafdeb", 3)
+  expect_letters([1, 3, 4], "bdeacf", 3)
+  expect_letters([1, 0, 4], "baedcf", 2)
 }
 
 test "there may be no picks, or one for every row" {
-  expect_letters([], "abcdef")
-  expect_letters([0, 1], "abcdef")
-  expect_letters([], "")
-  expect_letters([1, 2, 0], "bca")
+  expect_letters([], "abcdef", 0)
+  expect_letters([0, 1], "abcdef", 0)
+  expect_letters([], "", 0)
+  expect_letters([1, 2, 0], "bca", 2)
 }
 
 test "bad picks are refused with nothing changed" {
@@ -124,6 +150,8 @@ test "one array of the wrong size is refused, even if it's as long as the picks"
   wrong = Refusal.wrong_size(WrongSize { array: 0, size, expected: 6 })
   expect refusal_of(() => reorder.apply_picks(edit picks, 6, edit ids)) == wrong
   expect refusal_of(() => reorder.undo_picks(edit picks, 6, edit ids)) == wrong
+  expect refusal_of(() => Swaps.of_picks(picks, 6).apply(edit ids)) == wrong
+  expect refusal_of(() => Swaps.of_picks(picks, 6).undo(edit ids)) == wrong
   expect picks == [4, 1] and ids == plain.identity(size)
 }
 
@@ -133,6 +161,13 @@ test "the calls that take an order still refuse a partial list" {
     == :wrong_size(WrongSize { array: 0, size: 6, expected: 2 })
   expect reorder.check(edit order) fails :out_of_range(0)
   expect order == [4, 1] and names == letters
+}
+
+const far_picks: [u32] = [4_000_000_000, 0]
+
+test "constant picks can be split, at once however many rows there are" {
+  swaps = Swaps.of_picks(far_picks, 1 << 56)
+  expect swaps.size == 1 << 56 and swaps.steps.size == 2
 }
 
 unique type Ticket { number: Int }

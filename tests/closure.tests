@@ -5,7 +5,7 @@ import reorder { Mover }
 import runtime
 import sim
 import tasks
-import ./four_calls { Call, move_column }
+import ./calls { Call, move_column }
 import ./moves { Move, Place }
 import ./plain
 
@@ -113,6 +113,6 @@ test "a wide table keeps its rows through every batch, however its arrays are na
   })
 
   order = plain.shaped(:rotated, size)
-  expected = if call is :apply | :apply_swaps { order } else { plain.inverse(order) }
+  expected = if call.is_forward { order } else { plain.inverse(order) }
   for column in two + three + four + others { expect column == expected }
 }

@@ -2,7 +2,7 @@
 
 import reorder { IndexWord, Mover, Swaps }
 import sim
-import ./four_calls { move_column }
+import ./calls { move_column }
 import ./plain
 
 // The bytes that the calls on an order take in all, whether they accept the list or refuse it.

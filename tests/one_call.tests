@@ -1,7 +1,7 @@
 // A closure names all of its arrays in one call, since a second call could name one of them again.
 
 import reorder { Refusal }
-import ./four_calls { Call }
+import ./calls { Call, pick_calls }
 import ./moves { Move, Place }
 import ./plain
 
@@ -46,7 +46,18 @@ test "a second call is reported before a wrong size on either side of it" {
 }
 
 test "a second call is reported before a bad index" {
-  expect_second_call(each(Call.apply, Call.undo), [1, 2, each(1, 3)], [0, 1, 2], ['a', 'b', 'c'])
+  call = each(Call.apply, Call.undo, Call.apply_picks, Call.undo_picks)
+  expect_second_call(call, [1, 2, each(1, 3)], [0, 1, 2], ['a', 'b', 'c'])
+}
+
+test "a second call is reported before a wrong size when only some rows are picked" {
+  var names = ['a', 'b', 'c', 'd', 'e', 'f'], ids = plain.identity(5)
+  refusal = each(pick_calls()).refusal([4, 1], (edit arrays) => {
+    arrays.move(edit names)
+    arrays.move(edit ids)
+  }, unpicked: 4)
+
+  expect refusal == :second_call and names.is_sorted() and ids.is_sorted()
 }
 
 test "the refusal says what to write instead" {

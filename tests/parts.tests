@@ -1,7 +1,7 @@
 // One call names any number of arrays, by being made of parts.
 
 import reorder { Mover, WrongSize }
-import ./four_calls { Call, move_column }
+import ./calls { Call, move_column, pick_calls }
 import ./plain
 
 const rotation: [Int] = [1, 2, 0]
@@ -51,7 +51,7 @@ test "twelve fields of one record are reordered in one call" {
   call = each(Call.all)
   var wide = Wide([0, 1, 2])
   expect call.refusal(rotation, (edit arrays) => wide.move(edit arrays)) is none
-  expect wide == Wide(if call is :apply | :apply_swaps { [1, 2, 0] } else { [2, 0, 1] })
+  expect wide == Wide(if call.is_forward { [1, 2, 0] } else { [2, 0, 1] })
 }
 
 test "a call's own arrays are counted before the rest" {
@@ -126,7 +126,7 @@ test "one call covers names and a list of any number of arrays" {
     arrays.move(edit names, (edit rest) => rest.move_each(edit columns, move_column))
   })
 
-  expected = if call is :apply | :apply_swaps { rows[1..] + [0] } else { [299] + rows[..299] }
+  expected = if call.is_forward { rows[1..] + [0] } else { [299] + rows[..299] }
   expect refusal is none and names == expected.map(row => "{row}")
   expect columns == List.filled(count, expected)
 }
@@ -148,4 +148,21 @@ test "a list of tables is reordered and counted entry by entry, before the rest"
   })
 
   expect refusal == :wrong_size(WrongSize { array: 4, size: 0, expected: 3 })
+}
+
+test "one call picks from two tables and a list of 40 arrays" {
+  (call, six) = (each(pick_calls()), plain.identity(6))
+  picked: List<Int> = [2, 0, 5, 3, 4, 1]
+  (before, after) = if call.is_forward { (six, picked) } else { (picked, six) }
+  var stock = Stock(before), supplier = Supplier(before), columns = List.filled(40, before)
+  refusal = call.refusal([2, 0, 5], (edit arrays) => {
+    arrays.move_table(edit stock, Stock.move, (edit rest) => {
+      rest.move_table(edit supplier, Supplier.move, (edit last) => {
+        last.move_each(edit columns, move_column)
+      })
+    })
+  }, unpicked: 3)
+
+  expect refusal is none and stock == Stock(after) and supplier == Supplier(after)
+  expect columns == List.filled(40, after)
 }

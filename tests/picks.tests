@@ -1,4 +1,5 @@
 import reorder { IndexWord, Refusal, Swaps, WrongSize }
+import ./calls { pick_calls }
 import ./plain
 
 const letters: [Char] = ['a', 'b', 'c', 'd', 'e', 'f']
@@ -153,6 +154,24 @@ test "one array of the wrong size is refused, even if it's as long as the picks"
   expect refusal_of(() => Swaps.of_picks(picks, 6).apply(edit ids)) == wrong
   expect refusal_of(() => Swaps.of_picks(picks, 6).undo(edit ids)) == wrong
   expect picks == [4, 1] and ids == plain.identity(size)
+}
+
+test "a closure's wrong size is refused ahead of a bad pick, unless the picks are split first" {
+  lists: List<List<Int>> = [[4, 1], [], [9]]
+  (call, picks) = (each(pick_calls()), each(lists))
+  var names = copy letters, ids = plain.identity(5)
+  refusal = call.refusal(
+    picks,
+    (edit arrays) => arrays.move_two(edit names, edit ids),
+    unpicked: 6 - picks.size,
+  )
+  if picks == [9] and call is :apply_pick_swaps | :undo_pick_swaps {
+    expect refusal == :out_of_range(0)
+  } else {
+    expect refusal == :wrong_size(WrongSize { array: 1, size: 5, expected: 6 })
+  }
+
+  expect names == letters and ids == plain.identity(5)
 }
 
 test "the calls that take an order still refuse a partial list" {

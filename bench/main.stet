@@ -1,5 +1,5 @@
-// Times each call on orders of several shapes, in nanoseconds for each row. The arguments are the
-// numbers of rows to try.
+// Times each call on orders of several shapes, in nanoseconds for each row, and then on picks, in
+// milliseconds for the whole call. The arguments are the numbers of rows to try.
 
 import random
 import reorder { Mover, Swaps }
@@ -57,8 +57,8 @@ fn Table.has_whole_rows(self) -> Bool {
   true
 }
 
-// The best round's time for each row.
-fn timed<E>(size: Size, call: fn() fails E) -> Text fails E {
+// The seconds that one call takes in the best round, if it handles this many rows.
+fn seconds_for<E>(size: Size, call: fn() fails E) -> F64 fails E {
   repeats = rows_per_round.ceil_div(size)
   var best = F64.infinity()
   for _ in 0..rounds {
@@ -67,7 +67,15 @@ fn timed<E>(size: Size, call: fn() fails E) -> Text fails E {
     best = min(best, (Clock.monotonic() - start).float_seconds())
   }
 
-  cell((best * 1e9 / F64(repeats * size)).to_fixed(1))
+  best / F64(repeats)
+}
+
+fn timed<E>(size: Size, call: fn() fails E) -> Text fails E {
+  cell((seconds_for(size, call) * 1e9 / F64(size)).to_fixed(1))
+}
+
+fn timed_whole<E>(size: Size, call: fn() fails E) -> Text fails E {
+  cell((seconds_for(size, call) * 1e3).to_fixed(3))
 }
 
 fn cell(text: Str) -> Text { text.pad_start(9) }
@@ -87,6 +95,42 @@ fn time_calls(shape: Shape, size: Size) -> Text {
   line
 }
 
+fn time_picks(title: Str, given: [u32], size: Size) -> Text {
+  var picks = copy given, rows = Table(size)
+  var swaps = Swaps.of_picks(picks, size), line = title.pad_end(20)
+
+  // The check may read each pick once for each of the others.
+  work = min(picks.size, size / picks.size) * picks.size
+  line += timed_whole(work, () => reorder.check_picks(edit picks, size))
+  line += timed_whole(work, () => {
+    reorder.apply_picks_all(edit picks, size, (edit arrays) => rows.move(edit arrays))
+  })
+
+  line += timed_whole(work, () => {
+    reorder.undo_picks_all(edit picks, size, (edit arrays) => rows.move(edit arrays))
+  })
+
+  line += timed_whole(work, () => swaps = Swaps.of_picks(picks, size))
+  line += timed_whole(work, () => swaps.apply_all((edit arrays) => rows.move(edit arrays)))
+  if not rows.has_whole_rows() { panic("the rows were split up") }
+  line
+}
+
+// Tries 100 picks, 1,000 and so on, and then a filter that keeps half of the rows.
+fn print_pick_times(size: Size) {
+  calls = ["check", "apply", "undo", "split", "replay"]
+  Console.print("picks".pad_end(20) + calls.map(cell).join(""))
+  order = make_order(:shuffled, size)
+  var count = 100
+  while count <= size {
+    Console.print(time_picks("{count} shuffled", order[..count], size))
+    count *= 10
+  }
+
+  half = order[..size.ceil_div(2)].sorted()
+  Console.print(time_picks("{half.size} rising", half, size))
+}
+
 fn main() -> u8 {
   calls = ["check", "apply", "undo", "invert", "compose", "split", "replay", "copying"]
   for argument in Env.args() {
@@ -98,6 +142,7 @@ fn main() -> u8 {
 
     Console.print("{size} rows".pad_end(14) + calls.map(cell).join(""))
     for shape in Shape.all { Console.print(time_calls(shape, size)) }
+    print_pick_times(size)
   }
 
   0

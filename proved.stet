@@ -28,18 +28,18 @@ pub proof fn top_bits_are_highest() {
   claim i32.top_bit == 1 << 31 and Int.top_bit == 1 << 63
 }
 
-pub fn use_every_index_type(other: [(Int, Int)]) {
-  use_every_call(List<u8>(), other)
-  use_every_call(List<u16>(), other)
-  use_every_call(List<u32>(), other)
-  use_every_call(List<u64>(), other)
-  use_every_call(List<i8>(), other)
-  use_every_call(List<i16>(), other)
-  use_every_call(List<i32>(), other)
-  use_every_call(List<Int>(), other)
+pub fn use_every_index_type(rows: Size, other: [(Int, Int)]) {
+  use_every_call(List<u8>(), rows, other)
+  use_every_call(List<u16>(), rows, other)
+  use_every_call(List<u32>(), rows, other)
+  use_every_call(List<u64>(), rows, other)
+  use_every_call(List<i8>(), rows, other)
+  use_every_call(List<i16>(), rows, other)
+  use_every_call(List<i32>(), rows, other)
+  use_every_call(List<Int>(), rows, other)
 }
 
-fn use_every_call<I: IndexWord>(take order: List<I>, other: [(Int, Int)]) {
+fn use_every_call<I: IndexWord>(take order: List<I>, rows: Size, other: [(Int, Int)]) {
   var items = List<Text>()
   reorder.check(edit order)
   reorder.apply(edit order, edit items)
@@ -53,6 +53,7 @@ fn use_every_call<I: IndexWord>(take order: List<I>, other: [(Int, Int)]) {
   undo_as_swaps(order, edit items)
   apply_and_undo_swaps(Swaps.of(order), edit items)
   _ = count_steps(order, other)
+  reorder.check_picks(edit order, rows)
 }
 
 // Undoing an order puts every item back, and so does applying its inverse.

@@ -17,7 +17,7 @@ import ./core/index_word
 import ./core/marks { Marks }
 import ./core/mover
 import ./core/permute { is_gathered, items_land }
-import ./core/picks { mark_picked }
+import ./core/picks { are_picks, mark_picked }
 import ./core/refusal
 import ./core/swap_lists { is_swapped, swaps_chain }
 import ./core/swaps
@@ -139,6 +139,9 @@ pub fn compose<I: IndexWord>(first: [I], edit second: [I]) fails Refusal {
 // Fails unless the picks are different rows of a table that has this many. The other calls check
 // their picks too, so there's no need to call this first.
 pub fn check_picks<I: IndexWord>(edit picks: [I], rows: Size) fails Refusal {
+  claim succeeds == are_picks(old picks, rows)
+  claim identical(picks, old picks)
+
   mark_picked(edit picks, rows).clear(edit picks)
 }
 

@@ -90,11 +90,16 @@ pub fn Marks.clear<I: IndexWord>(take self, edit order: [I]) {
 
 // Marks for a list that has passed `check_range`, with none set yet.
 pub fn Marks.blank<I: IndexWord>(order: [I], rows: Size) -> Marks {
+  proved require is_in_range(order, rows)
+  claim result.hides(order, order) and result.has_none(order)
+
   if u64(rows) <= I.top_bit { :in_place } else { :aside(room_for(min(order.size, rows))) }
 }
 
 // The index at a position, whether it's marked or not.
 pub inline fn Marks.index_at<I: IndexWord>(self, order: [I], at: Int) -> Int {
+  claim 0 <= at < order.size and result == @entry(order, at).bits()
+
   if self is :in_place { index_in(order[at]) } else { Int(order[at].bits()) }
 }
 
@@ -104,6 +109,13 @@ pub inline fn Marks.is_set<I: IndexWord>(self, order: [I], at: Int) -> Bool {
 
 // Marks a position, and returns false if it was marked already.
 pub inline fn Marks.add<I: IndexWord>(edit self, edit order: [I], at: Int) -> Bool {
+  claim result == not (old self).has(old order, at)
+  claim (self is :in_place) == (old self is :in_place)
+  claim every other in 0..order.size {
+    @has(order, other) == (other == at or (old self).has(old order, other))
+      and identical(@entry(order, other), (old self).entry(old order, other))
+  }
+
   if edit self is :aside(aside) { return aside.add(at) }
 
   entry = order[at]
@@ -113,6 +125,11 @@ pub inline fn Marks.add<I: IndexWord>(edit self, edit order: [I], at: Int) -> Bo
 
 // Like `clear`, but the marks can be used again.
 pub fn Marks.remove_all<I: IndexWord>(edit self, edit order: [I]) {
+  claim (self is :in_place) == (old self is :in_place) and @has_none(order)
+  claim every at in 0..order.size {
+    identical(@entry(order, at), (old self).entry(old order, at))
+  }
+
   if edit self is :aside(aside) { aside.clear() } else { unmark_all(edit order) }
 }
 
@@ -224,13 +241,13 @@ pub spec fn is_in_range<I: IndexWord>(order: [I], rows: Int) -> Bool {
   every entry in order { entry.bits() < rows }
 }
 
-spec fn is_distinct_up_to<I: IndexWord>(order: [I], end: Int) -> Bool {
+pub spec fn is_distinct_up_to<I: IndexWord>(order: [I], end: Int) -> Bool {
   every i in 0..end {
     every j in 0..i { order[i].bits() != order[j].bits() }
   }
 }
 
-spec fn is_named_before<I: IndexWord>(order: [I], end: Int, index: Int) -> Bool {
+pub spec fn is_named_before<I: IndexWord>(order: [I], end: Int, index: Int) -> Bool {
   any at in 0..end { order[at].bits() == index }
 }
 
@@ -261,6 +278,10 @@ pub spec fn Marks.has<I: IndexWord>(self, order: [I], at: Int) -> Bool {
 
 pub spec fn Marks.has_all<I: IndexWord>(self, order: [I]) -> Bool {
   every at in 0..order.size { @has(order, at) }
+}
+
+pub spec fn Marks.has_none<I: IndexWord>(self, order: [I]) -> Bool {
+  every at in 0..order.size { not @has(order, at) }
 }
 
 // What's at a position, apart from its mark.

@@ -6,17 +6,33 @@
 // windows, so a few picks take a few passes, however many rows there are.
 
 import ./index_word { IndexWord }
-import ./marks { Marks, check_range }
+import ./marks { Marks, check_range, is_distinct_up_to, is_in_range, is_named_before }
 import ./refusal { Refusal }
 
 // Good picks are left with a mark on each position in the front whose row is picked, so the caller
 // has to visit those, or else call `clear`. Any other list is left as it was.
 pub fn mark_picked<I: IndexWord>(edit picks: [I], rows: Size) -> Marks fails Refusal {
+  claim succeeds == are_picks(old picks, rows)
+  claim if fails { identical(picks, old picks) }
+  claim if succeeds {
+    result.hides(picks, old picks) and has_window(result, picks, old picks, 0, picks.size)
+  }
+
+  // The marks only go on the heap if the count of rows needs the top bit.
+  claim if succeeds { (result is :in_place) == (rows <= I.top_bit) }
+
   check_range(picks, rows)
+  given: ProofOnly<List<I>> = proof_only(picks)
   var marks = Marks.blank(picks, rows), left = Unchecked { rows, picks: picks.size }
   loop {
+    invariant marks.hides(picks, old picks) and marks.has_none(picks)
+    invariant (marks is :in_place) == (rows <= I.top_bit)
+    invariant 0 <= left.picks <= picks.size
+    invariant left.picks == picks.size or not is_distinct_up_to(old picks, picks.size)
+    invariant repeats_are_below(old picks, left.picks, left.rows)
+
     low = max(left.rows - picks.size, 0)
-    left = mark_window(edit marks, edit picks, low, left.picks)
+    left = mark_window(edit marks, edit picks, low, left.picks, given)
     if low == 0 { break }  // The last window is the front, and keeps its marks.
     marks.remove_all(edit picks)
   }
@@ -39,9 +55,21 @@ fn mark_window<I: IndexWord>(
   edit picks: [I],
   low: Int,
   count: Int,
+  given: ProofOnly<List<I>>,
 ) -> Unchecked {
+  proved require marks.hides(picks, given) and marks.has_none(picks)
+  proved require 0 <= count <= picks.size and repeats_are_below(given, count, low + picks.size)
+  claim marks.hides(picks, given) and (marks is :in_place) == (old marks is :in_place)
+  claim 0 <= result.picks <= count and has_window(marks, picks, given, low, result.picks)
+  claim result.picks == count or not is_distinct_up_to(given, picks.size)
+  claim repeats_are_below(given, result.picks, result.rows) and result.rows <= max(low, 0)
+
   var rows = 0
   for at in 0..count {
+    invariant marks.hides(picks, given) and (marks is :in_place) == (old marks is :in_place)
+    invariant has_window(marks, picks, given, low, at)
+    invariant repeats_are_below(given, at, rows) and rows <= max(low, 0)
+
     row = marks.index_at(picks, at)
     if 0 <= row - low < picks.size and not marks.add(edit picks, row - low) {
       return Unchecked { rows, picks: at }
@@ -51,4 +79,31 @@ fn mark_window<I: IndexWord>(
   }
 
   Unchecked { rows, picks: count }
+}
+
+// The claims above are written in these terms.
+
+// No pick is out of range, and none is repeated.
+pub spec fn are_picks<I: IndexWord>(picks: [I], rows: Int) -> Bool {
+  is_in_range(picks, rows) and is_distinct_up_to(picks, picks.size)
+}
+
+// The marks stand for the rows from `low` on, and are on just those that the first picks name.
+pub spec fn has_window<I: IndexWord>(
+  marks: Marks,
+  picks: [I],
+  given: [I],
+  low: Int,
+  count: Int,
+) -> Bool {
+  every at in 0..picks.size {
+    marks.has(picks, at) == is_named_before(given, count, low + at)
+  }
+}
+
+// Any row that the first picks name twice is among the first rows.
+spec fn repeats_are_below<I: IndexWord>(picks: [I], count: Int, rows: Int) -> Bool {
+  every j in 0..count {
+    every i in 0..j { picks[i].bits() != picks[j].bits() or picks[j].bits() < rows }
+  }
 }

@@ -54,6 +54,9 @@ fn use_every_call<I: IndexWord>(take order: List<I>, rows: Size, other: [(Int, I
   apply_and_undo_swaps(Swaps.of(order), edit items)
   _ = count_steps(order, other)
   reorder.check_picks(edit order, rows)
+  reorder.apply_picks(edit order, rows, edit items)
+  reorder.undo_picks(edit order, rows, edit items)
+  _ = Swaps.of_picks(order, rows)
 }
 
 // Undoing an order puts every item back, and so does applying its inverse.

@@ -156,6 +156,8 @@ pub fn apply_picks<I: IndexWord, T: Any>(edit picks: [I], rows: Size, edit items
 // Does that to several arrays together, and takes the same kind of closure as `apply_all`.
 pub fn apply_picks_all<I: IndexWord>(edit picks: [I], rows: Size, arrays: fn(edit Mover))
     fails Refusal {
+  claim identical(picks, old picks)
+
   permute.picked_rows(edit picks, rows, :forward, arrays)
 }
 
@@ -168,5 +170,7 @@ pub fn undo_picks<I: IndexWord, T: Any>(edit picks: [I], rows: Size, edit items:
 // Reverses `apply_picks_all`, and takes the same kind of closure.
 pub fn undo_picks_all<I: IndexWord>(edit picks: [I], rows: Size, arrays: fn(edit Mover))
     fails Refusal {
+  claim identical(picks, old picks)
+
   permute.picked_rows(edit picks, rows, :backward, arrays)
 }

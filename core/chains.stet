@@ -13,6 +13,8 @@ import ./batch { Batch }
 import ./cycles { Direction }
 import ./index_word { IndexWord }
 import ./marks { Marks }
+import ./padding { are_different }
+import ./pick_trail { PickTrail, picks_by }
 
 // A pass tries each position in the front as a start. Going forward takes the first two.
 type Pass =
@@ -25,17 +27,40 @@ type Pass =
 
 // Gives the steps for some picks, a batch at a time. There's one for each pick, less one for each
 // cycle.
-pub type PickWalk { pass: Pass, start: Int = 0, at: Int = 0 }
+pub type PickWalk {
+  pass: Pass,
+  start: Int = 0,
+  at: Int = 0,
+  pub readonly trail: ProofOnly<PickTrail>,
+}
 
 // Takes over the marks that `mark_picked` left.
 pub fn PickWalk.new<I: IndexWord>(
   edit marks: Marks,
   edit picks: [I],
+  given: ProofOnly<List<Int>>,
   direction: Direction,
 ) -> PickWalk {
-  if direction == :forward { return PickWalk { pass: :chains } }
-  for at in 0..picks.size { _ = marks.add(edit picks, at) }
-  PickWalk { pass: :backward }
+  proved require are_different(given) and has_picks(marks, picks, given)
+  proved require every at in 0..picks.size { marks.has(picks, at) == given.has(at) }
+  claim result.is_under_way(marks, picks, given, direction) and result.trail.swaps.is_empty()
+
+  if direction == :backward {
+    for at in 0..picks.size {
+      invariant has_picks(marks, picks, given) and every done in 0..at { marks.has(picks, done) }
+
+      _ = marks.add(edit picks, at)
+    }
+  }
+
+  trail: ProofOnly<PickTrail> = proof_only(PickTrail { picks: given, marked: marks.flags(picks) })
+  proof if direction == :forward {
+    pick_trail.chains_begin(trail)
+  } else {
+    pick_trail.way_back_begins(trail)
+  }
+
+  PickWalk { pass: if direction == :forward { :chains } else { :backward }, trail }
 }
 
 // Replaces the batch with the next swaps, and returns false if there are none left. By then, no
@@ -46,10 +71,34 @@ pub fn PickWalk.fill<I: IndexWord>(
   edit marks: Marks,
   edit picks: [I],
 ) -> Bool {
+  spec given = (old self).trail.picks
+  spec direction = (old self).direction()
+  spec before = (old self).trail.swaps
+
+  proved require @is_under_way(marks, picks, @trail.picks, @direction())
+  claim @is_under_way(marks, picks, given, direction) and @trail.swaps == before + batch.swaps()
+  claim result == not batch.is_empty()
+  claim if not result {
+    picks_by(@trail.swaps, given, direction) and marks.has_none(picks)
+  }
+
   batch.clear()
   while not batch.is_full() {
+    invariant @is_under_way(marks, picks, given, direction)
+      and @trail.swaps == before + batch.swaps()
+
     if @start == picks.size {
-      if @pass != :chains { break }
+      if @pass != :chains {
+        proof if @pass == :cycles {
+          pick_trail.cycles_end(@trail)
+        } else {
+          pick_trail.way_back_ends(@trail)
+        }
+
+        break
+      }
+
+      proof pick_trail.cycles_begin(@trail)
       (@pass, @start, @at) = (:cycles, 0, 0)
     } else if @pass == :chains {
       @fetch(edit batch, edit marks, edit picks)
@@ -69,10 +118,16 @@ inline fn PickWalk.fetch<I: IndexWord>(
   edit marks: Marks,
   edit picks: [I],
 ) {
+  proved require @is_under_way(marks, picks, @trail.picks, :forward)
+  proved require @pass == :chains and @start < picks.size
+  claim @is_under_way(marks, picks, (old self).trail.picks, :forward)
+  claim @trail.extends((old self).trail, batch.swaps(), (old batch).swaps())
+
+  proof pick_trail.chain_goes_on(@trail, @start, @at)
   if marks.is_set(picks, @at) { return @next_start() }
   next = marks.index_at(picks, @at)
-  batch.push(@at, next)
-  if next < picks.size { _ = marks.visit(edit picks, next) }
+  @swap(@at, next, edit batch)
+  if next < picks.size { _ = @unmark(next, edit marks, edit picks) }
   if next < @start { @at = next } else { @next_start() }
 }
 
@@ -83,9 +138,20 @@ inline fn PickWalk.visit<I: IndexWord>(
   edit marks: Marks,
   edit picks: [I],
 ) {
-  next = marks.visit(edit picks, @at) else return @next_start()
+  proved require @is_under_way(marks, picks, @trail.picks, @direction())
+  proved require @pass != :chains and @start < picks.size
+  claim @is_under_way(marks, picks, (old self).trail.picks, (old self).direction())
+  claim @trail.extends((old self).trail, batch.swaps(), (old batch).swaps())
+
+  proof if @pass == :cycles {
+    pick_trail.cycle_goes_on(@trail, @start, @at)
+  } else {
+    pick_trail.way_back_goes_on(@trail, @start, @at)
+  }
+
+  next = @unmark(@at, edit marks, edit picks) else return @next_start()
   if next != @start {
-    batch.push(if @pass == :cycles { @at } else { @start }, next)
+    @swap(if @pass == :cycles { @at } else { @start }, next, edit batch)
   }
 
   if @start < next < picks.size { @at = next } else { @next_start() }
@@ -94,4 +160,50 @@ inline fn PickWalk.visit<I: IndexWord>(
 inline fn PickWalk.next_start(edit self) {
   @start += 1
   @at = @start
+}
+
+inline fn PickWalk.unmark<I: IndexWord>(
+  edit self,
+  at: Int,
+  edit marks: Marks,
+  edit picks: [I],
+) -> Int? {
+  @trail = proof_only(@trail.without_mark(at))
+  marks.visit(edit picks, at)
+}
+
+inline fn PickWalk.swap(edit self, a: Int, b: Int, edit batch: Batch) {
+  @trail = proof_only(@trail.with_swap(a, b))
+  batch.push(a, b)
+}
+
+// The claims above are written in these terms.
+
+spec fn PickWalk.direction(self) -> Direction {
+  if @pass == :backward { :backward } else { :forward }
+}
+
+// Apart from their marks, the picks are the given ones.
+pub spec fn has_picks<I: IndexWord>(marks: Marks, picks: [I], given: [Int]) -> Bool {
+  picks.size == given.size and every at, row in given { marks.entry(picks, at).bits() == row }
+}
+
+// What's true between steps.
+pub spec fn PickWalk.is_under_way<I: IndexWord>(
+  self,
+  marks: Marks,
+  picks: [I],
+  given: [Int],
+  direction: Direction,
+) -> Bool {
+  @trail.picks == given
+    and @direction() == direction
+    and @trail.is_sound(@start, @at)
+    and has_picks(marks, picks, given)
+    and (every at, is_marked in @trail.marked { marks.has(picks, at) == is_marked })
+    and match @pass {
+      :chains => @trail.is_on_chains(@start, @at)
+      :cycles => @trail.is_on_cycles(@start, @at)
+      :backward => @trail.is_going_back(@start, @at)
+    }
 }

@@ -13,6 +13,10 @@ pub trait IndexWord: Plain {
     claim every value: Self {
       if value.bits() == bits { identical(result, value) }
     }
+    // A type that holds a row's number holds every lower one. The swaps for picks need that.
+    claim every value: Self {
+      if bits < value.bits() < 1 << 56 { result.bits() == bits }
+    }
 
   // These three use the top bit as a mark. Their claims are proved for each type below, and are all
   // that other proofs know about bits.

@@ -284,6 +284,10 @@ pub spec fn Marks.has_none<I: IndexWord>(self, order: [I]) -> Bool {
   every at in 0..order.size { not @has(order, at) }
 }
 
+pub spec fn Marks.flags<I: IndexWord>(self, order: [I]) -> [Bool] {
+  range_list(0, order.size).map(at => @has(order, at))
+}
+
 // What's at a position, apart from its mark.
 pub spec fn Marks.entry<I: IndexWord>(self, order: [I], at: Int) -> I {
   require 0 <= at < order.size

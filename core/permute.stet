@@ -6,6 +6,7 @@ import ./cycles { Direction, Walk, moves_by }
 import ./index_word { IndexWord }
 import ./marks { Marks, indices, is_order }
 import ./mover { Mover }
+import ./pick_trail { picks_by }
 import ./picks { mark_picked }
 import ./refusal { Refusal }
 import ./swap_lists { is_swapped }
@@ -53,10 +54,25 @@ pub fn picked_rows<I: IndexWord>(
   direction: Direction,
   each_array: fn(edit Mover),
 ) fails Refusal {
+  claim identical(picks, old picks)
+
   var mover = Mover.checked(rows, each_array)
+  given: ProofOnly<List<Int>> = proof_only(indices(picks))
   var marks = mark_picked(edit picks, rows)
-  var walk = PickWalk(edit marks, edit picks, direction)
-  while walk.fill(edit mover.batch, edit marks, edit picks) { mover.flush(each_array) }
+  var walk = PickWalk(edit marks, edit picks, given, direction)
+  while walk.fill(edit mover.batch, edit marks, edit picks) {
+    invariant walk.is_under_way(marks, picks, given, direction)
+      and mover.earlier == walk.trail.swaps
+
+    mover.flush(each_array)
+  }
+
+  prove every at, entry in old picks {
+    picks[at].bits() == entry.bits() and identical(I.from_bits(entry.bits()), entry)
+  }
+
+  // The closure has been given swaps that do the picks.
+  prove picks_by(mover.earlier, given, direction)
 }
 
 // Each item of `after` is the item of `before` that the order names for its position.

@@ -107,3 +107,15 @@ spec fn repeats_are_below<I: IndexWord>(picks: [I], count: Int, rows: Int) -> Bo
     every i in 0..j { picks[i].bits() != picks[j].bits() or picks[j].bits() < rows }
   }
 }
+
+// Some pick is at least the front's last position, so every position there can be stored as an
+// index, even if the table has rows that can't.
+pub proof fn holds_front<I: IndexWord>(picks: [I], rows: Size) {
+  require are_picks(picks, rows)
+  claim picks.size <= rows and every at in 0..picks.size { I.from_bits(u64(at)).bits() == at }
+
+  pigeonhole_in_range(picks, entry => entry.bits(), 0, rows)
+  if picks.size > 0 and every entry in picks { entry.bits() < picks.size - 1 } {
+    pigeonhole_in_range(picks, entry => entry.bits(), 0, picks.size - 1)
+  }
+}

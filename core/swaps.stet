@@ -5,9 +5,10 @@ import ./chains { PickWalk }
 import ./cycles { Walk, moves_by }
 import ./index_word { IndexWord }
 import ./links { ReadOnly }
-import ./marks
+import ./marks { indices }
 import ./mover { Mover }
-import ./picks { mark_picked }
+import ./pick_trail { picks_by }
+import ./picks { are_picks, holds_front, mark_picked }
 import ./refusal { Refusal }
 import ./swap_lists { is_swapped, is_within, reversal_undoes, swaps_chain }
 import ./walkers
@@ -52,12 +53,25 @@ pub fn Swaps.of(order: [I]) -> Swaps<I> fails Refusal {
 // Checks picks for a table that has this many rows, and splits them. They're only read, so this
 // keeps its marks in a copy.
 pub fn Swaps.of_picks(picks: [I], rows: Size) -> Swaps<I> fails Refusal {
+  claim succeeds == are_picks(picks, rows)
+  claim if succeeds {
+    result.size == rows and picks_by(positions(result.steps), indices(picks), :forward)
+  }
+
+  given: ProofOnly<List<Int>> = proof_only(indices(picks))
   var lent = copy picks
   var marks = mark_picked(edit lent, rows)
-  var walk = PickWalk(edit marks, edit lent, :forward)
+  var walk = PickWalk(edit marks, edit lent, given, :forward)
   var batch = Batch(), steps = List<(I, I)>()
-  while walk.fill(edit batch, edit marks, edit lent) { add_steps(edit steps, batch.swaps()) }
+  while walk.fill(edit batch, edit marks, edit lent) {
+    invariant walk.is_under_way(marks, lent, given, :forward)
+    invariant positions(steps) == walk.trail.swaps
 
+    proof holds_front(picks, rows)
+    add_steps(edit steps, batch.swaps())
+  }
+
+  proof holds_front(picks, rows)
   Swaps { size: rows, steps }
 }
 

@@ -1,0 +1,69 @@
+// Says where picks put every row, by padding them into a whole order. Nothing here runs.
+//
+// Each pick links its position to its row. A chain of links begins at a row that isn't picked,
+// which is its head, and ends beyond the front. That end is the place that the head goes to.
+
+// The order that does what the picks do.
+pub spec fn padded(picks: [Int], rows: Int) -> [Int] {
+  range_list(0, rows).map(at => origin(picks, at))
+}
+
+// The row that a position gets.
+pub spec fn origin(picks: [Int], at: Int) -> Int { picks.get(at) else head(picks, at) }
+
+// The head of the chain that a position is on. This adds one link at a time, and doesn't follow
+// them, so it has an answer on a cycle too.
+pub spec fn head(picks: [Int], at: Int) -> Int {
+  claim result == at or picks.has(at) and 0 <= result < picks.size
+
+  row = picks.last() else return at
+  before = picks[..picks.size - 1]
+  if head(before, at) == row { head(before, before.size) } else { head(before, at) }
+}
+
+pub spec fn are_different(picks: [Int]) -> Bool {
+  (every row in picks { 0 <= row <= Int.max_value() }) and every j in 0..picks.size {
+    every i in 0..j { picks[i] != picks[j] }
+  }
+}
+
+pub proof fn links_keep_heads(picks: [Int]) {
+  require are_different(picks)
+  claim every at, row in picks { head(picks, row) == head(picks, at) }
+
+  if picks.last() is some(last) {
+    before = picks[..picks.size - 1]
+    links_keep_heads(before)
+    prove head(before, last) == last
+    prove every at, row in before { head(picks, row) == head(picks, at) }
+  }
+}
+
+// Each position beyond the front ends a chain of its own.
+pub proof fn ends_have_own_heads(picks: [Int]) {
+  require are_different(picks)
+  claim every end: Int { end < picks.size or not picks.has(head(picks, end)) }
+  claim every one: Int {
+    every another: Int {
+      if picks.size <= one < another { head(picks, one) != head(picks, another) }
+    }
+  }
+
+  if picks.size > 0 { ends_have_own_heads(picks[..picks.size - 1]) }
+}
+
+// No row is left out of the padded order, and none is there twice.
+pub proof fn padding_is_order(picks: [Int], rows: Int) {
+  require are_different(picks), rows >= 0, every row in picks { row < rows }
+  claim picks.size <= rows and are_different(padded(picks, rows))
+  claim every row in padded(picks, rows) { row < rows }
+  claim every row in 0..rows { padded(picks, rows).has(row) }
+
+  pigeonhole_in_range(picks, row => row, 0, rows)
+  ends_have_own_heads(picks)
+  prove every j in 0..rows {
+    every i in 0..j { origin(picks, i) != origin(picks, j) }
+  }
+
+  pigeonhole_in_range(padded(picks, rows), row => row, 0, rows)
+}

@@ -14,9 +14,10 @@ pub module
 
 import ./core/algebra
 import ./core/index_word
-import ./core/marks { Marks }
+import ./core/marks { Marks, indices }
 import ./core/mover
-import ./core/permute { is_gathered, items_land }
+import ./core/padding { is_picked }
+import ./core/permute { is_gathered, items_land, picked_items_land }
 import ./core/picks { are_picks, mark_picked }
 import ./core/refusal
 import ./core/swap_lists { is_swapped, swaps_chain }
@@ -150,7 +151,24 @@ pub fn check_picks<I: IndexWord>(edit picks: [I], rows: Size) fails Refusal {
 // all others stay where they are.
 pub fn apply_picks<I: IndexWord, T: Any>(edit picks: [I], rows: Size, edit items: [T])
     fails Refusal {
-  apply_picks_all(edit picks, rows, (edit arrays) => arrays.move(edit items))
+  claim succeeds == (are_picks(old picks, rows) and items.size == rows)
+  claim identical(picks, old picks)
+  claim if fails { identical(items, old items) }
+  claim if succeeds { is_picked(items, old items, indices(picks)) }
+
+  spec given = items
+  spec var made: [(Int, Int)] = []
+  apply_picks_all(edit picks, rows, (edit arrays) => {
+    invariant is_swapped(items, given, made)
+
+    prove made == arrays.earlier
+    spec before = items
+    arrays.move(edit items)
+    proof swaps_chain(given, made, before, arrays.swaps(), items)
+    spec made = made + arrays.swaps()
+  })
+
+  proof picked_items_land(items, given, made, indices(picks), :forward)
 }
 
 // Does that to several arrays together, and takes the same kind of closure as `apply_all`.
@@ -164,7 +182,24 @@ pub fn apply_picks_all<I: IndexWord>(edit picks: [I], rows: Size, arrays: fn(edi
 // Reverses `apply_picks`, so the array still has to have all of its rows.
 pub fn undo_picks<I: IndexWord, T: Any>(edit picks: [I], rows: Size, edit items: [T])
     fails Refusal {
-  undo_picks_all(edit picks, rows, (edit arrays) => arrays.move(edit items))
+  claim succeeds == (are_picks(old picks, rows) and items.size == rows)
+  claim identical(picks, old picks)
+  claim if fails { identical(items, old items) }
+  claim if succeeds { is_picked(old items, items, indices(picks)) }
+
+  spec given = items
+  spec var made: [(Int, Int)] = []
+  undo_picks_all(edit picks, rows, (edit arrays) => {
+    invariant is_swapped(items, given, made)
+
+    prove made == arrays.earlier
+    spec before = items
+    arrays.move(edit items)
+    proof swaps_chain(given, made, before, arrays.swaps(), items)
+    spec made = made + arrays.swaps()
+  })
+
+  proof picked_items_land(items, given, made, indices(picks), :backward)
 }
 
 // Reverses `apply_picks_all`, and takes the same kind of closure.

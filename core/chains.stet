@@ -10,11 +10,11 @@
 // the chain's end waits there, until the stretch that leads to that start takes it further back.
 
 import ./batch { Batch }
-import ./cycles { Direction }
+import ./cycles { Direction, moves_by }
 import ./index_word { IndexWord }
 import ./marks { Marks }
-import ./padding { are_different }
-import ./pick_trail { PickTrail, picks_by }
+import ./padding { are_different, padded }
+import ./pick_trail { PickTrail }
 
 // A pass tries each position in the front as a start. Going forward takes the first two.
 type Pass =
@@ -39,11 +39,14 @@ pub fn PickWalk.new<I: IndexWord>(
   edit marks: Marks,
   edit picks: [I],
   given: ProofOnly<List<Int>>,
+  rows: ProofOnly<Size>,
   direction: Direction,
 ) -> PickWalk {
-  proved require are_different(given) and has_picks(marks, picks, given)
+  proved require are_different(given, rows)
+    and given.size <= rows
+    and has_picks(marks, picks, given)
   proved require every at in 0..picks.size { marks.has(picks, at) == given.has(at) }
-  claim result.is_under_way(marks, picks, given, direction) and result.trail.swaps.is_empty()
+  claim result.is_under_way(marks, picks, given, rows, direction) and result.trail.swaps.is_empty()
 
   if direction == :backward {
     for at in 0..picks.size {
@@ -53,7 +56,8 @@ pub fn PickWalk.new<I: IndexWord>(
     }
   }
 
-  trail: ProofOnly<PickTrail> = proof_only(PickTrail { picks: given, marked: marks.flags(picks) })
+  trail: ProofOnly<PickTrail> =
+    proof_only(PickTrail { picks: given, rows, marked: marks.flags(picks) })
   proof if direction == :forward {
     pick_trail.chains_begin(trail)
   } else {
@@ -72,19 +76,21 @@ pub fn PickWalk.fill<I: IndexWord>(
   edit picks: [I],
 ) -> Bool {
   spec given = (old self).trail.picks
+  spec rows = (old self).trail.rows
   spec direction = (old self).direction()
   spec before = (old self).trail.swaps
 
-  proved require @is_under_way(marks, picks, @trail.picks, @direction())
-  claim @is_under_way(marks, picks, given, direction) and @trail.swaps == before + batch.swaps()
+  proved require @is_under_way(marks, picks, @trail.picks, @trail.rows, @direction())
+  claim @is_under_way(marks, picks, given, rows, direction)
+    and @trail.swaps == before + batch.swaps()
   claim result == not batch.is_empty()
   claim if not result {
-    picks_by(@trail.swaps, given, direction) and marks.has_none(picks)
+    moves_by(@trail.swaps, padded(given, rows), direction) and marks.has_none(picks)
   }
 
   batch.clear()
   while not batch.is_full() {
-    invariant @is_under_way(marks, picks, given, direction)
+    invariant @is_under_way(marks, picks, given, rows, direction)
       and @trail.swaps == before + batch.swaps()
 
     if @start == picks.size {
@@ -118,9 +124,9 @@ inline fn PickWalk.fetch<I: IndexWord>(
   edit marks: Marks,
   edit picks: [I],
 ) {
-  proved require @is_under_way(marks, picks, @trail.picks, :forward)
+  proved require @is_under_way(marks, picks, @trail.picks, @trail.rows, :forward)
   proved require @pass == :chains and @start < picks.size
-  claim @is_under_way(marks, picks, (old self).trail.picks, :forward)
+  claim @is_under_way(marks, picks, (old self).trail.picks, (old self).trail.rows, :forward)
   claim @trail.extends((old self).trail, batch.swaps(), (old batch).swaps())
 
   proof pick_trail.chain_goes_on(@trail, @start, @at)
@@ -138,9 +144,15 @@ inline fn PickWalk.visit<I: IndexWord>(
   edit marks: Marks,
   edit picks: [I],
 ) {
-  proved require @is_under_way(marks, picks, @trail.picks, @direction())
+  proved require @is_under_way(marks, picks, @trail.picks, @trail.rows, @direction())
   proved require @pass != :chains and @start < picks.size
-  claim @is_under_way(marks, picks, (old self).trail.picks, (old self).direction())
+  claim @is_under_way(
+    marks,
+    picks,
+    (old self).trail.picks,
+    (old self).trail.rows,
+    (old self).direction(),
+  )
   claim @trail.extends((old self).trail, batch.swaps(), (old batch).swaps())
 
   proof if @pass == :cycles {
@@ -194,9 +206,11 @@ pub spec fn PickWalk.is_under_way<I: IndexWord>(
   marks: Marks,
   picks: [I],
   given: [Int],
+  rows: Int,
   direction: Direction,
 ) -> Bool {
   @trail.picks == given
+    and @trail.rows == rows
     and @direction() == direction
     and @trail.is_sound(@start, @at)
     and has_picks(marks, picks, given)

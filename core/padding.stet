@@ -11,6 +11,13 @@ pub spec fn padded(picks: [Int], rows: Int) -> [Int] {
 // The row that a position gets.
 pub spec fn origin(picks: [Int], at: Int) -> Int { picks.get(at) else head(picks, at) }
 
+// Each item of `after` is the item of `before` that the picks send to its position.
+pub spec fn is_picked<T: Exact>(after: [T], before: [T], picks: [Int]) -> Bool {
+  after.size == before.size and every at, item in after {
+    0 <= origin(picks, at) < before.size and identical(item, before[origin(picks, at)])
+  }
+}
+
 // The head of the chain that a position is on. This adds one link at a time, and doesn't follow
 // them, so it has an answer on a cycle too.
 pub spec fn head(picks: [Int], at: Int) -> Int {
@@ -21,46 +28,42 @@ pub spec fn head(picks: [Int], at: Int) -> Int {
   if head(before, at) == row { head(before, before.size) } else { head(before, at) }
 }
 
-pub spec fn are_different(picks: [Int]) -> Bool {
-  (every row in picks { 0 <= row <= Int.max_value() }) and every j in 0..picks.size {
+pub spec fn are_different(picks: [Int], rows: Int) -> Bool {
+  (every row in picks { 0 <= row < rows }) and every j in 0..picks.size {
     every i in 0..j { picks[i] != picks[j] }
   }
 }
 
-pub proof fn links_keep_heads(picks: [Int]) {
-  require are_different(picks)
+pub proof fn links_keep_heads(picks: [Int], rows: Int) {
+  require are_different(picks, rows)
   claim every at, row in picks { head(picks, row) == head(picks, at) }
 
   if picks.last() is some(last) {
     before = picks[..picks.size - 1]
-    links_keep_heads(before)
+    links_keep_heads(before, rows)
     prove head(before, last) == last
     prove every at, row in before { head(picks, row) == head(picks, at) }
   }
 }
 
 // Each position beyond the front ends a chain of its own.
-pub proof fn ends_have_own_heads(picks: [Int]) {
-  require are_different(picks)
-  claim every end: Int { end < picks.size or not picks.has(head(picks, end)) }
-  claim every one: Int {
-    every another: Int {
-      if picks.size <= one < another { head(picks, one) != head(picks, another) }
-    }
+pub proof fn ends_have_own_heads(picks: [Int], rows: Int) {
+  require are_different(picks, rows)
+  claim every end in picks.size..rows { not picks.has(head(picks, end)) }
+  claim every j in picks.size..rows {
+    every i in picks.size..j { head(picks, i) != head(picks, j) }
   }
 
-  if picks.size > 0 { ends_have_own_heads(picks[..picks.size - 1]) }
+  if picks.size > 0 { ends_have_own_heads(picks[..picks.size - 1], rows) }
 }
 
 // No row is left out of the padded order, and none is there twice.
 pub proof fn padding_is_order(picks: [Int], rows: Int) {
-  require are_different(picks), rows >= 0, every row in picks { row < rows }
-  claim picks.size <= rows and are_different(padded(picks, rows))
-  claim every row in padded(picks, rows) { row < rows }
+  require are_different(picks, rows), picks.size <= rows
+  claim are_different(padded(picks, rows), rows)
   claim every row in 0..rows { padded(picks, rows).has(row) }
 
-  pigeonhole_in_range(picks, row => row, 0, rows)
-  ends_have_own_heads(picks)
+  ends_have_own_heads(picks, rows)
   prove every j in 0..rows {
     every i in 0..j { origin(picks, i) != origin(picks, j) }
   }

@@ -2,14 +2,14 @@
 
 import ./batch { Batch }
 import ./chains { PickWalk }
-import ./cycles { Direction, Walk, moves_by }
+import ./cycles { Direction, Walk, is_settled, moves_by }
 import ./index_word { IndexWord }
 import ./marks { Marks, indices, is_order }
 import ./mover { Mover }
-import ./pick_trail { picks_by }
-import ./picks { mark_picked }
+import ./padding { is_picked, origin, padded }
+import ./picks { holds_front, mark_picked }
 import ./refusal { Refusal }
-import ./swap_lists { is_swapped }
+import ./swap_lists { is_swapped, reversal_is_inverse, source }
 import ./walkers
 
 pub fn arrays<I: IndexWord>(edit order: [I], direction: Direction, each_array: fn(edit Mover))
@@ -59,9 +59,10 @@ pub fn picked_rows<I: IndexWord>(
   var mover = Mover.checked(rows, each_array)
   given: ProofOnly<List<Int>> = proof_only(indices(picks))
   var marks = mark_picked(edit picks, rows)
-  var walk = PickWalk(edit marks, edit picks, given, direction)
+  proof holds_front(old picks, rows)
+  var walk = PickWalk(edit marks, edit picks, given, proof_only(rows), direction)
   while walk.fill(edit mover.batch, edit marks, edit picks) {
-    invariant walk.is_under_way(marks, picks, given, direction)
+    invariant walk.is_under_way(marks, picks, given, rows, direction)
       and mover.earlier == walk.trail.swaps
 
     mover.flush(each_array)
@@ -72,7 +73,7 @@ pub fn picked_rows<I: IndexWord>(
   }
 
   // The closure has been given swaps that do the picks.
-  prove picks_by(mover.earlier, given, direction)
+  prove moves_by(mover.earlier, padded(given, rows), direction)
 }
 
 // Each item of `after` is the item of `before` that the order names for its position.
@@ -95,5 +96,27 @@ pub proof fn items_land<T: Exact, I: IndexWord>(
   claim match direction {
     :forward => is_gathered(items, given, order)
     :backward => is_gathered(given, items, order)
+  }
+}
+
+// Like `items_land`, for picks.
+pub proof fn picked_items_land<T: Exact>(
+  items: [T],
+  given: [T],
+  swaps: [(Int, Int)],
+  picks: [Int],
+  direction: Direction,
+) {
+  require is_swapped(items, given, swaps), moves_by(swaps, padded(picks, given.size), direction)
+  claim match direction {
+    :forward => is_picked(items, given, picks)
+    :backward => is_picked(given, items, picks)
+  }
+
+  if direction == :backward {
+    reversal_is_inverse(swaps, given.size)
+    prove every at in 0..given.size { origin(picks, at) == source(swaps.reversed(), at) } by {
+      prove is_settled(swaps, padded(picks, given.size), direction, source(swaps.reversed(), at))
+    }
   }
 }

@@ -1,11 +1,16 @@
 // What's true between the steps of a walk over picks, in each of its passes. Nothing here runs.
 
 import ./cycles { Direction, moves_by }
-import ./padding { are_different, ends_have_own_heads, head, links_keep_heads, origin, padded }
+import ./padding { are_different, ends_have_own_heads, head, links_keep_heads, padded }
 import ./swap_lists { is_direct, source, stays_within }
 
 // What a walk has done so far, and which positions in the front are marked.
-pub spec data PickTrail { picks: List<Int>, marked: List<Bool>, swaps: List<(Int, Int)> = [] }
+pub spec data PickTrail {
+  picks: List<Int>,
+  rows: Int,
+  marked: List<Bool>,
+  swaps: List<(Int, Int)> = [],
+}
 
 pub spec fn PickTrail.with_swap(self, a: Int, b: Int) -> PickTrail {
   PickTrail { ..self, swaps: @swaps + [(a, b)] }
@@ -38,7 +43,8 @@ pub spec fn joins_picks(swaps: [(Int, Int)], picks: [Int]) -> Bool {
 
 // This holds in every pass.
 pub spec fn PickTrail.is_sound(self, start: Int, at: Int) -> Bool {
-  are_different(@picks)
+  are_different(@picks, @rows)
+    and @picks.size <= @rows
     and @marked.size == @picks.size
     and joins_picks(@swaps, @picks)
     and 0 <= start <= @picks.size
@@ -51,12 +57,10 @@ pub spec fn PickTrail.is_on_chains(self, start: Int, at: Int) -> Bool {
   opaque
 
   @is_sound(start, at)
-    and is_direct(@swaps, @picks)
+    and is_direct(@swaps, padded(@picks, @rows))
     and (at == start or at < start and not @marked[at] and not @marked[start])
-    and (every row: Int { @picks.has(row) or not @is_marked(row) })
-    and (every row: Int {
-      row < @picks.size or @picks.has(row) or source(@swaps, row) == row
-    })
+    and (every row in 0..@picks.size { @picks.has(row) or not @marked[row] })
+    and (every row in @picks.size..@rows { @picks.has(row) or source(@swaps, row) == row })
     and every here, row in @picks {
       if @marked[here] or here == at or here > start {
         source(@swaps, here) == (if @marked[here] { here } else { head(@picks, here) })
@@ -77,11 +81,9 @@ pub spec fn PickTrail.is_on_cycles(self, start: Int, at: Int) -> Bool {
   opaque
 
   @is_sound(start, at)
-    and is_direct(@swaps, @picks)
+    and is_direct(@swaps, padded(@picks, @rows))
     and (at == start or @marked[at] and not @marked[start])
-    and (every end: Int {
-      end < @picks.size or source(@swaps, end) == head(@picks, end)
-    })
+    and (every end in @picks.size..@rows { source(@swaps, end) == head(@picks, end) })
     and every here, row in @picks {
       if @marked[here] {
         here >= start
@@ -104,7 +106,7 @@ pub spec fn PickTrail.is_going_back(self, start: Int, at: Int) -> Bool {
         and source(@swaps, start) == at
         and head(@picks, start) == head(@picks, at)
     })
-    and (every row: Int { row < 0 or @picks.has(row) or @is_waiting(row, start, at) })
+    and (every row in 0..@rows { @picks.has(row) or @is_waiting(row, start, at) })
     and every here, row in @picks {
       if @marked[here] {
         here >= start and @is_waiting(row, start, at)
@@ -128,13 +130,9 @@ spec fn PickTrail.is_waiting(self, here: Int, start: Int, at: Int) -> Bool {
   here < start and item >= @picks.size and head(@picks, item) == head(@picks, here)
 }
 
-// These swaps leave every item where the picks say, in a table of any size.
-pub spec fn picks_by(swaps: [(Int, Int)], picks: [Int], direction: Direction) -> Bool {
-  joins_picks(swaps, picks) and match direction {
-    :forward => is_direct(swaps, picks)
-      and every at: Int { at < 0 or source(swaps, at) == origin(picks, at) }
-    :backward => every at: Int { at < 0 or origin(picks, source(swaps, at)) == at }
-  }
+// The swaps do what the picks say, and no mark is left.
+pub spec fn PickTrail.is_finished(self, direction: Direction) -> Bool {
+  moves_by(@swaps, padded(@picks, @rows), direction) and not @marked.has(true)
 }
 
 pub proof fn chains_begin(trail: PickTrail) {
@@ -157,7 +155,7 @@ pub proof fn chain_goes_on(trail: PickTrail, start: Int, at: Int) {
     }
   }
 
-  links_keep_heads(trail.picks)
+  links_keep_heads(trail.picks, trail.rows)
 }
 
 // A chain's head was never marked, so what's still marked after the chains is on a cycle.
@@ -165,8 +163,8 @@ pub proof fn cycles_begin(trail: PickTrail) {
   require trail.is_on_chains(trail.picks.size, trail.picks.size)
   claim trail.is_on_cycles(0, 0)
 
-  links_keep_heads(trail.picks)
-  ends_have_own_heads(trail.picks)
+  links_keep_heads(trail.picks, trail.rows)
+  ends_have_own_heads(trail.picks, trail.rows)
   heads_share_marks(trail.picks, trail.marked)
   prove every here, row in trail.picks { row < trail.picks.size or not trail.marked[here] } by {
     prove trail.marked[head(trail.picks, here)] == trail.marked[here]
@@ -197,7 +195,7 @@ pub proof fn cycle_goes_on(trail: PickTrail, start: Int, at: Int) {
 
 pub proof fn cycles_end(trail: PickTrail) {
   require trail.is_on_cycles(trail.picks.size, trail.picks.size)
-  claim picks_by(trail.swaps, trail.picks, :forward) and not trail.marked.has(true)
+  claim trail.is_finished(:forward)
 }
 
 pub proof fn way_back_begins(trail: PickTrail) {
@@ -221,28 +219,12 @@ pub proof fn way_back_goes_on(trail: PickTrail, start: Int, at: Int) {
     }
   }
 
-  links_keep_heads(trail.picks)
+  links_keep_heads(trail.picks, trail.rows)
 }
 
 pub proof fn way_back_ends(trail: PickTrail) {
   require trail.is_going_back(trail.picks.size, trail.picks.size)
-  claim picks_by(trail.swaps, trail.picks, :backward) and not trail.marked.has(true)
-}
+  claim trail.is_finished(:backward)
 
-// In a table that has all the picked rows, those swaps do the padded order.
-pub proof fn swaps_do_padding(swaps: [(Int, Int)], picks: [Int], rows: Int, direction: Direction) {
-  require picks_by(swaps, picks, direction),
-    picks.size <= rows,
-    every row in picks { 0 <= row < rows }
-  claim moves_by(swaps, padded(picks, rows), direction)
-
-  stays_within(swaps, rows)
-  if direction == :forward { padding_stays_direct(swaps, picks, padded(picks, rows)) }
-}
-
-proof fn padding_stays_direct(swaps: [(Int, Int)], picks: [Int], order: [Int]) {
-  require is_direct(swaps, picks), picks.is_prefix_of(order)
-  claim is_direct(swaps, order)
-
-  if swaps.size > 0 { padding_stays_direct(swaps[..swaps.size - 1], picks, order) }
+  stays_within(trail.swaps, trail.rows)
 }

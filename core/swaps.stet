@@ -7,7 +7,7 @@ import ./index_word { IndexWord }
 import ./links { ReadOnly }
 import ./marks { indices }
 import ./mover { Mover }
-import ./pick_trail { picks_by }
+import ./padding { padded }
 import ./picks { are_picks, holds_front, mark_picked }
 import ./refusal { Refusal }
 import ./swap_lists { is_swapped, is_within, reversal_undoes, swaps_chain }
@@ -55,23 +55,23 @@ pub fn Swaps.of(order: [I]) -> Swaps<I> fails Refusal {
 pub fn Swaps.of_picks(picks: [I], rows: Size) -> Swaps<I> fails Refusal {
   claim succeeds == are_picks(picks, rows)
   claim if succeeds {
-    result.size == rows and picks_by(positions(result.steps), indices(picks), :forward)
+    result.size == rows
+      and moves_by(positions(result.steps), padded(indices(picks), rows), :forward)
   }
 
   given: ProofOnly<List<Int>> = proof_only(indices(picks))
   var lent = copy picks
   var marks = mark_picked(edit lent, rows)
-  var walk = PickWalk(edit marks, edit lent, given, :forward)
+  proof holds_front(picks, rows)
+  var walk = PickWalk(edit marks, edit lent, given, proof_only(rows), :forward)
   var batch = Batch(), steps = List<(I, I)>()
   while walk.fill(edit batch, edit marks, edit lent) {
-    invariant walk.is_under_way(marks, lent, given, :forward)
+    invariant walk.is_under_way(marks, lent, given, rows, :forward)
     invariant positions(steps) == walk.trail.swaps
 
-    proof holds_front(picks, rows)
     add_steps(edit steps, batch.swaps())
   }
 
-  proof holds_front(picks, rows)
   Swaps { size: rows, steps }
 }
 

@@ -5,7 +5,9 @@
 import ./core/cycles { Direction, reversal_goes_backward }
 import ./core/fewest { direct_swaps_are_fewest }
 import ./core/marks { indices, is_order, names_every_position }
-import ./core/permute { is_gathered, items_land }
+import ./core/padding { head, is_picked, links_keep_heads, origin, padded, padding_is_order }
+import ./core/permute { is_gathered, items_land, picked_items_land }
+import ./core/picks { are_picks, holds_front }
 import ./core/swap_lists { is_swapped, is_within, same_swaps_same_start, source, swaps_chain }
 import ./core/swaps { positions }
 import ./reorder { IndexWord, Mover, Swaps }
@@ -54,9 +56,11 @@ fn use_every_call<I: IndexWord>(take order: List<I>, rows: Size, other: [(Int, I
   apply_and_undo_swaps(Swaps.of(order), edit items)
   _ = count_steps(order, other)
   reorder.check_picks(edit order, rows)
-  reorder.apply_picks(edit order, rows, edit items)
-  reorder.undo_picks(edit order, rows, edit items)
-  _ = Swaps.of_picks(order, rows)
+  place_picks(edit order, rows, edit items)
+  pick_and_undo(edit order, rows, edit items)
+  pick_as_swaps(order, rows, edit items)
+  undo_picks_as_swaps(order, rows, edit items)
+  _ = count_pick_steps(order, rows, other)
 }
 
 // Undoing an order puts every item back, and so does applying its inverse.
@@ -131,6 +135,110 @@ fn count_steps<I: IndexWord>(order: [I], other: [(Int, Int)]) -> Size {
   split = Swaps.of(order)
   proof if does_the_order {
     direct_swaps_are_fewest(positions(split.steps), other, indices(order))
+  }
+
+  split.steps.size
+}
+
+// Picks put the rows where the README says.
+fn place_picks<I: IndexWord>(edit picks: [I], rows: Size, edit items: [Text]) {
+  spec chosen = indices(old picks)
+
+  claim if succeeds {
+    every at, pick in old picks { items[at] == (old items)[pick.bits()] }
+  }
+
+  claim if succeeds {
+    every row in picks.size..rows { chosen.has(row) or items[row] == (old items)[row] }
+  }
+
+  claim if succeeds {
+    every row in 0..picks.size {
+      every steps in 0..=picks.size {
+        place = after_links(chosen, row, steps)
+        chosen.has(row) or place < picks.size or items.get(place) == (old items)[row]
+      }
+    }
+  }
+
+  // No row is lost, and the array has no room for one to be there twice.
+  claim items.size == (old items).size
+  claim if succeeds {
+    every row in 0..rows {
+      any at in 0..rows { origin(chosen, at) == row and items[at] == (old items)[row] }
+    }
+  }
+
+  reorder.apply_picks(edit picks, rows, edit items)
+  proof holds_front(picks, rows)
+  proof padding_is_order(chosen, rows)
+  proof links_lead_from_heads(chosen, rows)
+}
+
+// Where a position leads after this many picks have been taken, stopping beyond the front.
+spec fn after_links(picks: [Int], at: Int, steps: Int) -> Int {
+  if steps <= 0 { return at }
+  before = after_links(picks, at, steps - 1)
+  picks.get(before) else before
+}
+
+proof fn links_lead_from_heads(picks: [Int], rows: Int) {
+  require padding.are_different(picks, rows), picks.size <= rows
+  claim every row in 0..picks.size {
+    every steps in 0..=picks.size {
+      place = after_links(picks, row, steps)
+      0 <= place < rows and head(picks, place) == head(picks, row)
+    }
+  }
+
+  links_keep_heads(picks, rows)
+}
+
+// Undoing picks puts every item back.
+fn pick_and_undo<I: IndexWord>(edit picks: [I], rows: Size, edit items: [Text]) {
+  claim succeeds == (are_picks(old picks, rows) and items.size == rows)
+  claim items == old items
+
+  reorder.apply_picks(edit picks, rows, edit items)
+  reorder.undo_picks(edit picks, rows, edit items)
+  proof holds_front(picks, rows)
+  proof padding_is_order(indices(picks), rows)
+}
+
+// Swaps do what their picks do.
+fn pick_as_swaps<I: IndexWord>(picks: [I], rows: Size, edit items: [Text]) {
+  claim succeeds == (are_picks(picks, rows) and items.size == rows)
+  claim if succeeds { is_picked(items, old items, indices(picks)) } else { items == old items }
+
+  split = Swaps.of_picks(picks, rows)
+  split.apply(edit items)
+  proof picked_items_land(items, old items, positions(split.steps), indices(picks), :forward)
+}
+
+fn undo_picks_as_swaps<I: IndexWord>(picks: [I], rows: Size, edit items: [Text]) {
+  claim succeeds == (are_picks(picks, rows) and items.size == rows)
+  claim if succeeds { is_picked(old items, items, indices(picks)) } else { items == old items }
+
+  split = Swaps.of_picks(picks, rows)
+  split.undo(edit items)
+  proof picked_items_land(old items, items, positions(split.steps), indices(picks), :forward)
+}
+
+// No other list of swaps gives the picks' arrangement in fewer steps. No array has over 2^48 rows.
+fn count_pick_steps<I: IndexWord>(picks: [I], rows: Size, other: [(Int, Int)]) -> Size {
+  spec order = padded(indices(picks), rows)
+  spec does_the_picks = rows <= 1 << 48
+    and is_within(other, rows)
+    and every at, row in order { source(other, at) == row }
+
+  claim succeeds == are_picks(picks, rows)
+  claim if succeeds and does_the_picks { result <= other.size }
+
+  split = Swaps.of_picks(picks, rows)
+  proof holds_front(picks, rows)
+  proof padding_is_order(indices(picks), rows)
+  proof if does_the_picks {
+    direct_swaps_are_fewest(positions(split.steps), other, order)
   }
 
   split.steps.size

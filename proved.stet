@@ -343,6 +343,86 @@ spec fn follows<T: Exact>(rows: [Int], items: [T], given: [T]) -> Bool {
   every at, row in rows { 0 <= row < given.size and identical(items[at], given[row]) }
 }
 
+// The same four calls, on picks.
+fn make_pick_call(call: Call, edit picks: [u32], rows: Size, arrays: fn(edit Mover)) {
+  match call {
+    :apply => reorder.apply_picks_all(edit picks, rows, arrays)
+    :undo => reorder.undo_picks_all(edit picks, rows, arrays)
+    :apply_swaps => Swaps.of_picks(picks, rows).apply_all(arrays)
+    :undo_swaps => {
+      split = Swaps.of_picks(picks, rows)
+      proof reversal_goes_backward(positions(split.steps), padded(indices(picks), rows))
+      split.undo_all(arrays)
+    }
+  }
+}
+
+pub fn refuse_picks_first(
+  call: Call,
+  edit picks: [u32],
+  rows: Size,
+  edit names: [Text],
+  edit prices: [Int],
+) {
+  claim succeeds == (are_picks(old picks, rows) and names.size == rows and prices.size == rows)
+  claim picks == old picks
+  claim if fails { names == old names and prices == old prices }
+
+  make_pick_call(call, edit picks, rows, (edit arrays) => arrays.move_two(edit names, edit prices))
+}
+
+pub fn refuse_second_pick_call(
+  call: Call,
+  edit picks: [u32],
+  rows: Size,
+  edit names: [Text],
+  edit prices: [Int],
+) {
+  claim fails
+  claim if call is :apply | :undo or are_picks(old picks, rows) { fails :second_call }
+  claim picks == old picks and names == old names and prices == old prices
+
+  make_pick_call(call, edit picks, rows, (edit arrays) => {
+    arrays.move(edit names)
+    arrays.move(edit prices)
+  })
+}
+
+// Every array ends up in the arrangement that `apply_picks` or `undo_picks` gives one.
+pub fn place_picked_rows(
+  call: Call,
+  edit picks: [u32],
+  rows: Size,
+  edit names: [Text],
+  edit prices: [Int],
+) {
+  spec chosen = indices(old picks)
+
+  claim if succeeds and call.direction == :forward {
+    is_picked(names, old names, chosen) and is_picked(prices, old prices, chosen)
+  }
+
+  claim if succeeds and call.direction == :backward {
+    is_picked(old names, names, chosen) and is_picked(old prices, prices, chosen)
+  }
+
+  spec (given_names, given_prices) = (names, prices)
+  spec var made: [(Int, Int)] = []
+  make_pick_call(call, edit picks, rows, (edit arrays) => {
+    invariant is_swapped(names, given_names, made) and is_swapped(prices, given_prices, made)
+
+    prove made == arrays.earlier
+    spec (names_before, prices_before) = (names, prices)
+    arrays.move_two(edit names, edit prices)
+    proof swaps_chain(given_names, made, names_before, arrays.swaps(), names)
+    proof swaps_chain(given_prices, made, prices_before, arrays.swaps(), prices)
+    spec made = made + arrays.swaps()
+  })
+
+  proof picked_items_land(names, given_names, made, chosen, call.direction)
+  proof picked_items_land(prices, given_prices, made, chosen, call.direction)
+}
+
 // Each array that's named in one call gets the batch's swaps once, just as `move` would give it.
 pub fn move_three_once(edit arrays: Mover, edit a: [Text], edit b: [Int], edit c: [Int]) {
   spec swaps = (old arrays).swaps()

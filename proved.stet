@@ -212,7 +212,6 @@ fn pick_as_swaps<I: IndexWord>(picks: [I], rows: Size, edit items: [Text]) {
 
   split = Swaps.of_picks(picks, rows)
   split.apply(edit items)
-  proof picked_items_land(items, old items, positions(split.steps), indices(picks), :forward)
 }
 
 fn undo_picks_as_swaps<I: IndexWord>(picks: [I], rows: Size, edit items: [Text]) {
@@ -221,7 +220,6 @@ fn undo_picks_as_swaps<I: IndexWord>(picks: [I], rows: Size, edit items: [Text])
 
   split = Swaps.of_picks(picks, rows)
   split.undo(edit items)
-  proof picked_items_land(old items, items, positions(split.steps), indices(picks), :forward)
 }
 
 // No other list of swaps gives the picks' arrangement in fewer steps. No array has over 2^48 rows.
@@ -235,8 +233,6 @@ fn count_pick_steps<I: IndexWord>(picks: [I], rows: Size, other: [(Int, Int)]) -
   claim if succeeds and does_the_picks { result <= other.size }
 
   split = Swaps.of_picks(picks, rows)
-  proof holds_front(picks, rows)
-  proof padding_is_order(indices(picks), rows)
   proof if does_the_picks {
     direct_swaps_are_fewest(positions(split.steps), other, order)
   }
@@ -409,6 +405,7 @@ pub fn place_picked_rows(
   spec (given_names, given_prices) = (names, prices)
   spec var made: [(Int, Int)] = []
   make_pick_call(call, edit picks, rows, (edit arrays) => {
+    // Both arrays have had the same swaps so far.
     invariant is_swapped(names, given_names, made) and is_swapped(prices, given_prices, made)
 
     prove made == arrays.earlier

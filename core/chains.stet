@@ -58,6 +58,8 @@ pub fn PickWalk.new<I: IndexWord>(
 
   trail: ProofOnly<PickTrail> =
     proof_only(PickTrail { picks: given, rows, marked: marks.flags(picks) })
+
+  // Each pass has lemmas for its beginning, its steps and its end.
   proof if direction == :forward {
     pick_trail.chains_begin(trail)
   } else {
@@ -95,6 +97,7 @@ pub fn PickWalk.fill<I: IndexWord>(
 
     if @start == picks.size {
       if @pass != :chains {
+        // The last pass has tried every start, so each item is in its place.
         proof if @pass == :cycles {
           pick_trail.cycles_end(@trail)
         } else {
@@ -155,6 +158,7 @@ inline fn PickWalk.visit<I: IndexWord>(
   )
   claim @trail.extends((old self).trail, batch.swaps(), (old batch).swaps())
 
+  // The two passes share this step, but it keeps a different rule in each.
   proof if @pass == :cycles {
     pick_trail.cycle_goes_on(@trail, @start, @at)
   } else {

@@ -38,12 +38,7 @@ pub proof fn links_keep_heads(picks: [Int], rows: Int) {
   require are_different(picks, rows)
   claim every at, row in picks { head(picks, row) == head(picks, at) }
 
-  if picks.last() is some(last) {
-    before = picks[..picks.size - 1]
-    links_keep_heads(before, rows)
-    prove head(before, last) == last
-    prove every at, row in before { head(picks, row) == head(picks, at) }
-  }
+  if picks.size > 0 { links_keep_heads(picks[..picks.size - 1], rows) }
 }
 
 // Each position beyond the front ends a chain of its own.
@@ -64,9 +59,5 @@ pub proof fn padding_is_order(picks: [Int], rows: Int) {
   claim every row in 0..rows { padded(picks, rows).has(row) }
 
   ends_have_own_heads(picks, rows)
-  prove every j in 0..rows {
-    every i in 0..j { origin(picks, i) != origin(picks, j) }
-  }
-
   pigeonhole_in_range(padded(picks, rows), row => row, 0, rows)
 }

@@ -2,14 +2,14 @@
 
 import ./batch { Batch }
 import ./chains { PickWalk }
-import ./cycles { Direction, Walk, is_settled, moves_by }
+import ./cycles { Direction, Walk, moves_by }
 import ./index_word { IndexWord }
 import ./marks { Marks, indices, is_order }
 import ./mover { Mover }
-import ./padding { is_picked, origin, padded }
+import ./padding { is_picked, padded }
 import ./picks { holds_front, mark_picked }
 import ./refusal { Refusal }
-import ./swap_lists { is_swapped, reversal_is_inverse, source }
+import ./swap_lists { is_swapped, reversal_is_inverse }
 import ./walkers
 
 pub fn arrays<I: IndexWord>(edit order: [I], direction: Direction, each_array: fn(edit Mover))
@@ -68,10 +68,6 @@ pub fn picked_rows<I: IndexWord>(
     mover.flush(each_array)
   }
 
-  prove every at, entry in old picks {
-    picks[at].bits() == entry.bits() and identical(I.from_bits(entry.bits()), entry)
-  }
-
   // The closure has been given swaps that do the picks.
   prove moves_by(mover.earlier, padded(given, rows), direction)
 }
@@ -113,10 +109,5 @@ pub proof fn picked_items_land<T: Exact>(
     :backward => is_picked(given, items, picks)
   }
 
-  if direction == :backward {
-    reversal_is_inverse(swaps, given.size)
-    prove every at in 0..given.size { origin(picks, at) == source(swaps.reversed(), at) } by {
-      prove is_settled(swaps, padded(picks, given.size), direction, source(swaps.reversed(), at))
-    }
-  }
+  if direction == :backward { reversal_is_inverse(swaps, given.size) }
 }

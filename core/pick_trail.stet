@@ -2,7 +2,7 @@
 
 import ./cycles { Direction, moves_by }
 import ./padding { are_different, ends_have_own_heads, head, links_keep_heads, padded }
-import ./swap_lists { is_direct, source, stays_within }
+import ./swap_lists { is_direct, source }
 
 // What a walk has done so far, and which positions in the front are marked.
 pub spec data PickTrail {
@@ -37,7 +37,7 @@ pub spec fn PickTrail.extends(
 }
 
 // Every swap is between a position in the front and a picked row.
-pub spec fn joins_picks(swaps: [(Int, Int)], picks: [Int]) -> Bool {
+spec fn joins_picks(swaps: [(Int, Int)], picks: [Int]) -> Bool {
   every (a, b) in swaps { 0 <= a < picks.size and picks.has(b) }
 }
 
@@ -112,10 +112,10 @@ pub spec fn PickTrail.is_going_back(self, start: Int, at: Int) -> Bool {
         here >= start and @is_waiting(row, start, at)
       } else {
         source(@swaps, row) == here
-          and if at != start and row == at {
-            true
+          and if at == start {
+            not @is_marked(row)
           } else {
-            not @is_marked(row) and (at == start or row != start)
+            row == at or not @is_marked(row) and row != start
           }
       }
     }
@@ -166,10 +166,6 @@ pub proof fn cycles_begin(trail: PickTrail) {
   links_keep_heads(trail.picks, trail.rows)
   ends_have_own_heads(trail.picks, trail.rows)
   heads_share_marks(trail.picks, trail.marked)
-  prove every here, row in trail.picks { row < trail.picks.size or not trail.marked[here] } by {
-    prove trail.marked[head(trail.picks, here)] == trail.marked[here]
-    prove row < trail.picks.size or not trail.picks.has(head(trail.picks, here))
-  }
 }
 
 proof fn heads_share_marks(picks: [Int], marked: [Bool]) {
@@ -225,6 +221,4 @@ pub proof fn way_back_goes_on(trail: PickTrail, start: Int, at: Int) {
 pub proof fn way_back_ends(trail: PickTrail) {
   require trail.is_going_back(trail.picks.size, trail.picks.size)
   claim trail.is_finished(:backward)
-
-  stays_within(trail.swaps, trail.rows)
 }

@@ -25,6 +25,7 @@ pub fn mark_picked<I: IndexWord>(edit picks: [I], rows: Size) -> Marks fails Ref
   given: ProofOnly<List<I>> = proof_only(picks)
   var marks = Marks.blank(picks, rows), left = Unchecked { rows, picks: picks.size }
   loop {
+    // Each window begins with no marks, and any earlier repeat is in the rows that are left.
     invariant marks.hides(picks, old picks) and marks.has_none(picks)
     invariant (marks is :in_place) == (rows <= I.top_bit)
     invariant 0 <= left.picks <= picks.size
@@ -68,7 +69,6 @@ fn mark_window<I: IndexWord>(
   for at in 0..count {
     invariant marks.hides(picks, given) and (marks is :in_place) == (old marks is :in_place)
     invariant has_window(marks, picks, given, low, at)
-    invariant repeats_are_below(given, at, rows) and rows <= max(low, 0)
 
     row = marks.index_at(picks, at)
     if 0 <= row - low < picks.size and not marks.add(edit picks, row - low) {
@@ -114,7 +114,6 @@ pub proof fn holds_front<I: IndexWord>(picks: [I], rows: Size) {
   require are_picks(picks, rows)
   claim picks.size <= rows and every at in 0..picks.size { I.from_bits(u64(at)).bits() == at }
 
-  pigeonhole_in_range(picks, entry => entry.bits(), 0, rows)
   if picks.size > 0 and every entry in picks { entry.bits() < picks.size - 1 } {
     pigeonhole_in_range(picks, entry => entry.bits(), 0, picks.size - 1)
   }

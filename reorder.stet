@@ -14,7 +14,7 @@ pub module
 
 import ./core/algebra
 import ./core/index_word
-import ./core/marks { Marks, indices }
+import ./core/marks { Marks, check_range, indices }
 import ./core/mover
 import ./core/padding { is_picked }
 import ./core/permute { is_gathered, items_land, picked_items_land }
@@ -143,7 +143,10 @@ pub fn check_picks<I: IndexWord>(edit picks: [I], rows: Size) fails Refusal {
   claim succeeds == are_picks(old picks, rows)
   claim identical(picks, old picks)
 
-  mark_picked(edit picks, rows).clear(edit picks)
+  check_range(picks, rows)
+  var marks = Marks.blank(picks, rows)
+  mark_picked(edit marks, edit picks, rows)
+  marks.clear(edit picks)
 }
 
 // Brings the picked items to the front of one array, so that position i gets the item that was at

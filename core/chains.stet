@@ -12,8 +12,8 @@
 import ./batch { Batch }
 import ./cycles { Direction, moves_by }
 import ./index_word { IndexWord }
-import ./marks { Marks }
 import ./padding { are_different, padded }
+import ./pick_marks { PickMarks }
 import ./pick_trail { PickTrail }
 
 // A pass tries each position in the front as a start. Going forward takes the first two.
@@ -35,8 +35,8 @@ pub type PickWalk {
 }
 
 // Takes over the marks that `mark_picked` left.
-pub fn PickWalk.new<I: IndexWord>(
-  edit marks: Marks,
+pub fn PickWalk.new<I: IndexWord, M: PickMarks<I>>(
+  edit marks: M,
   edit picks: [I],
   given: ProofOnly<List<Int>>,
   rows: ProofOnly<Size>,
@@ -71,10 +71,10 @@ pub fn PickWalk.new<I: IndexWord>(
 
 // Replaces the batch with the next swaps, and returns false if there are none left. By then, no
 // mark is left either.
-pub fn PickWalk.fill<I: IndexWord>(
+pub fn PickWalk.fill<I: IndexWord, M: PickMarks<I>>(
   edit self,
   edit batch: Batch,
-  edit marks: Marks,
+  edit marks: M,
   edit picks: [I],
 ) -> Bool {
   spec given = (old self).trail.picks
@@ -121,10 +121,10 @@ pub fn PickWalk.fill<I: IndexWord>(
 
 // Takes one link of a chain. If that frees a position that's still to come as a start, the chain is
 // left until then, so a filter's picks are read from first to last.
-inline fn PickWalk.fetch<I: IndexWord>(
+inline fn PickWalk.fetch<I: IndexWord, M: PickMarks<I>>(
   edit self,
   edit batch: Batch,
-  edit marks: Marks,
+  edit marks: M,
   edit picks: [I],
 ) {
   proved require @is_under_way(marks, picks, @trail.picks, @trail.rows, :forward)
@@ -134,17 +134,17 @@ inline fn PickWalk.fetch<I: IndexWord>(
 
   proof pick_trail.chain_goes_on(@trail, @start, @at)
   if marks.is_set(picks, @at) { return @next_start() }
-  next = marks.index_at(picks, @at)
+  next = marks.row_at(picks, @at)
   @swap(@at, next, edit batch)
   if next < picks.size { _ = @unmark(next, edit marks, edit picks) }
   if next < @start { @at = next } else { @next_start() }
 }
 
 // Takes one link of a cycle, or of any stretch when going backward.
-inline fn PickWalk.visit<I: IndexWord>(
+inline fn PickWalk.visit<I: IndexWord, M: PickMarks<I>>(
   edit self,
   edit batch: Batch,
-  edit marks: Marks,
+  edit marks: M,
   edit picks: [I],
 ) {
   proved require @is_under_way(marks, picks, @trail.picks, @trail.rows, @direction())
@@ -178,14 +178,14 @@ inline fn PickWalk.next_start(edit self) {
   @at = @start
 }
 
-inline fn PickWalk.unmark<I: IndexWord>(
+inline fn PickWalk.unmark<I: IndexWord, M: PickMarks<I>>(
   edit self,
   at: Int,
-  edit marks: Marks,
+  edit marks: M,
   edit picks: [I],
 ) -> Int? {
   @trail = proof_only(@trail.without_mark(at))
-  marks.visit(edit picks, at)
+  marks.follow(edit picks, at)
 }
 
 inline fn PickWalk.swap(edit self, a: Int, b: Int, edit batch: Batch) {
@@ -200,14 +200,14 @@ spec fn PickWalk.direction(self) -> Direction {
 }
 
 // Apart from their marks, the picks are the given ones.
-pub spec fn has_picks<I: IndexWord>(marks: Marks, picks: [I], given: [Int]) -> Bool {
+pub spec fn has_picks<I: IndexWord, M: PickMarks<I>>(marks: M, picks: [I], given: [Int]) -> Bool {
   picks.size == given.size and every at, row in given { marks.entry(picks, at).bits() == row }
 }
 
 // What's true between steps.
-pub spec fn PickWalk.is_under_way<I: IndexWord>(
+pub spec fn PickWalk.is_under_way<I: IndexWord, M: PickMarks<I>>(
   self,
-  marks: Marks,
+  marks: M,
   picks: [I],
   given: [Int],
   rows: Int,

@@ -93,6 +93,9 @@ pub fn Marks.blank<I: IndexWord>(order: [I], rows: Size) -> Marks {
   proved require is_in_range(order, rows)
   claim result.hides(order, order) and result.has_none(order)
 
+  // The marks only go on the heap if the count of rows needs the top bit.
+  claim (result is :in_place) == (rows <= I.top_bit)
+
   if u64(rows) <= I.top_bit { :in_place } else { :aside(room_for(min(order.size, rows))) }
 }
 
@@ -282,10 +285,6 @@ pub spec fn Marks.has_all<I: IndexWord>(self, order: [I]) -> Bool {
 
 pub spec fn Marks.has_none<I: IndexWord>(self, order: [I]) -> Bool {
   every at in 0..order.size { not @has(order, at) }
-}
-
-pub spec fn Marks.flags<I: IndexWord>(self, order: [I]) -> [Bool] {
-  range_list(0, order.size).map(at => @has(order, at))
 }
 
 // What's at a position, apart from its mark.

@@ -4,7 +4,7 @@ import ./batch { Batch }
 import ./chains { PickWalk }
 import ./cycles { Direction, Walk, moves_by }
 import ./index_word { IndexWord }
-import ./marks { Marks, indices, is_order }
+import ./marks { Marks, check_range, indices, is_order }
 import ./mover { Mover }
 import ./padding { is_picked, padded }
 import ./picks { holds_front, mark_picked }
@@ -58,7 +58,9 @@ pub fn picked_rows<I: IndexWord>(
 
   var mover = Mover.checked(rows, each_array)
   given: ProofOnly<List<Int>> = proof_only(indices(picks))
-  var marks = mark_picked(edit picks, rows)
+  check_range(picks, rows)
+  var marks = Marks.blank(picks, rows)
+  mark_picked(edit marks, edit picks, rows)
   proof holds_front(old picks, rows)
   var walk = PickWalk(edit marks, edit picks, given, proof_only(rows), direction)
   while walk.fill(edit mover.batch, edit marks, edit picks) {

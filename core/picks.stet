@@ -6,28 +6,30 @@
 // windows, so a few picks take a few passes, however many rows there are.
 
 import ./index_word { IndexWord }
-import ./marks { Marks, check_range, is_distinct_up_to, is_in_range, is_named_before }
+import ./marks { is_distinct_up_to, is_in_range, is_named_before }
+import ./pick_marks { PickMarks }
 import ./refusal { Refusal }
 
-// Good picks are left with a mark on each position in the front whose row is picked, so the caller
-// has to visit those, or else call `clear`. Any other list is left as it was.
-pub fn mark_picked<I: IndexWord>(edit picks: [I], rows: Size) -> Marks fails Refusal {
+// Looks for a repeat in picks that are in range. Good picks are left with a mark on each position
+// in the front whose row is picked, so the caller has to follow those, or else call `remove_all`.
+// Any other list is left as it was.
+pub fn mark_picked<I: IndexWord, M: PickMarks<I>>(edit marks: M, edit picks: [I], rows: Size)
+    fails Refusal {
+  proved require is_in_range(picks, rows) and marks.hides(picks, picks) and marks.has_none(picks)
   claim succeeds == are_picks(old picks, rows)
   claim if fails { identical(picks, old picks) }
   claim if succeeds {
-    result.hides(picks, old picks) and has_window(result, picks, old picks, 0, picks.size)
+    marks.hides(picks, old picks) and has_window(marks, picks, old picks, 0, picks.size)
   }
 
-  // The marks only go on the heap if the count of rows needs the top bit.
-  claim if succeeds { (result is :in_place) == (rows <= I.top_bit) }
+  claim marks.is_on_heap() == (old marks).is_on_heap()
 
-  check_range(picks, rows)
   given: ProofOnly<List<I>> = proof_only(picks)
-  var marks = Marks.blank(picks, rows), left = Unchecked { rows, picks: picks.size }
+  var left = Unchecked { rows, picks: picks.size }
   loop {
     // Each window begins with no marks, and any earlier repeat is in the rows that are left.
     invariant marks.hides(picks, old picks) and marks.has_none(picks)
-    invariant (marks is :in_place) == (rows <= I.top_bit)
+    invariant marks.is_on_heap() == (old marks).is_on_heap()
     invariant 0 <= left.picks <= picks.size
     invariant left.picks == picks.size or not is_distinct_up_to(old picks, picks.size)
     invariant repeats_are_below(old picks, left.picks, left.rows)
@@ -39,11 +41,9 @@ pub fn mark_picked<I: IndexWord>(edit picks: [I], rows: Size) -> Marks fails Ref
   }
 
   if left.picks < picks.size {
-    marks.clear(edit picks)
+    marks.remove_all(edit picks)
     fail :repeated(left.picks)
   }
-
-  marks
 }
 
 // How many of the first rows, and of the first picks, still have to be looked at. A repeat cuts the
@@ -51,8 +51,8 @@ pub fn mark_picked<I: IndexWord>(edit picks: [I], rows: Size) -> Marks fails Ref
 data Unchecked { rows: Int, picks: Int }
 
 // Marks the rows that the first `count` picks name in the window that begins at `low`.
-fn mark_window<I: IndexWord>(
-  edit marks: Marks,
+fn mark_window<I: IndexWord, M: PickMarks<I>>(
+  edit marks: M,
   edit picks: [I],
   low: Int,
   count: Int,
@@ -60,17 +60,17 @@ fn mark_window<I: IndexWord>(
 ) -> Unchecked {
   proved require marks.hides(picks, given) and marks.has_none(picks)
   proved require 0 <= count <= picks.size and repeats_are_below(given, count, low + picks.size)
-  claim marks.hides(picks, given) and (marks is :in_place) == (old marks is :in_place)
+  claim marks.hides(picks, given) and marks.is_on_heap() == (old marks).is_on_heap()
   claim 0 <= result.picks <= count and has_window(marks, picks, given, low, result.picks)
   claim result.picks == count or not is_distinct_up_to(given, picks.size)
   claim repeats_are_below(given, result.picks, result.rows) and result.rows <= max(low, 0)
 
   var rows = 0
   for at in 0..count {
-    invariant marks.hides(picks, given) and (marks is :in_place) == (old marks is :in_place)
+    invariant marks.hides(picks, given) and marks.is_on_heap() == (old marks).is_on_heap()
     invariant has_window(marks, picks, given, low, at)
 
-    row = marks.index_at(picks, at)
+    row = marks.row_at(picks, at)
     if 0 <= row - low < picks.size and not marks.add(edit picks, row - low) {
       return Unchecked { rows, picks: at }
     }
@@ -89,8 +89,8 @@ pub spec fn are_picks<I: IndexWord>(picks: [I], rows: Int) -> Bool {
 }
 
 // The marks stand for the rows from `low` on, and are on just those that the first picks name.
-pub spec fn has_window<I: IndexWord>(
-  marks: Marks,
+pub spec fn has_window<I: IndexWord, M: PickMarks<I>>(
+  marks: M,
   picks: [I],
   given: [I],
   low: Int,

@@ -5,7 +5,7 @@ import ./chains { PickWalk }
 import ./cycles { Walk, moves_by }
 import ./index_word { IndexWord }
 import ./links { ReadOnly }
-import ./marks { indices }
+import ./marks { Marks, check_range, indices }
 import ./mover { Mover }
 import ./padding { padded }
 import ./picks { are_picks, holds_front, mark_picked }
@@ -60,8 +60,9 @@ pub fn Swaps.of_picks(picks: [I], rows: Size) -> Swaps<I> fails Refusal {
   }
 
   given: ProofOnly<List<Int>> = proof_only(indices(picks))
-  var lent = copy picks
-  var marks = mark_picked(edit lent, rows)
+  check_range(picks, rows)
+  var lent = copy picks, marks = Marks.blank(picks, rows)
+  mark_picked(edit marks, edit lent, rows)
   proof holds_front(picks, rows)
   var walk = PickWalk(edit marks, edit lent, given, proof_only(rows), :forward)
   var batch = Batch(), steps = List<(I, I)>()

@@ -11,7 +11,7 @@
 
 import ./batch { Batch }
 import ./cycles { Direction, moves_by }
-import ./index_word { IndexWord }
+import ./index_word { IndexWord, row_of }
 import ./padding { are_different, padded }
 import ./pick_marks { PickMarks }
 import ./pick_trail { PickTrail }
@@ -28,6 +28,7 @@ type Pass =
 // Gives the steps for some picks, a batch at a time. There's one for each pick, less one for each
 // cycle.
 pub type PickWalk {
+  rows: Size,
   pass: Pass,
   start: Int = 0,
   at: Int = 0,
@@ -39,18 +40,19 @@ pub fn PickWalk.new<I: IndexWord, M: PickMarks<I>>(
   edit marks: M,
   edit picks: [I],
   given: ProofOnly<List<Int>>,
-  rows: ProofOnly<Size>,
+  rows: Size,
   direction: Direction,
 ) -> PickWalk {
   proved require are_different(given, rows)
     and given.size <= rows
-    and has_picks(marks, picks, given)
+    and has_picks(marks, picks, given, rows)
   proved require every at in 0..picks.size { marks.has(picks, at) == given.has(at) }
   claim result.is_under_way(marks, picks, given, rows, direction) and result.trail.swaps.is_empty()
 
   if direction == :backward {
     for at in 0..picks.size {
-      invariant has_picks(marks, picks, given) and every done in 0..at { marks.has(picks, done) }
+      invariant has_picks(marks, picks, given, rows)
+        and every done in 0..at { marks.has(picks, done) }
 
       _ = marks.add(edit picks, at)
     }
@@ -66,7 +68,7 @@ pub fn PickWalk.new<I: IndexWord, M: PickMarks<I>>(
     pick_trail.way_back_begins(trail)
   }
 
-  PickWalk { pass: if direction == :forward { :chains } else { :backward }, trail }
+  PickWalk { rows, pass: if direction == :forward { :chains } else { :backward }, trail }
 }
 
 // Replaces the batch with the next swaps, and returns false if there are none left. By then, no
@@ -134,7 +136,7 @@ inline fn PickWalk.fetch<I: IndexWord, M: PickMarks<I>>(
 
   proof pick_trail.chain_goes_on(@trail, @start, @at)
   if marks.is_set(picks, @at) { return @next_start() }
-  next = marks.row_at(picks, @at)
+  next = marks.row_at(picks, @at, @rows)
   @swap(@at, next, edit batch)
   if next < picks.size { _ = @unmark(next, edit marks, edit picks) }
   if next < @start { @at = next } else { @next_start() }
@@ -185,7 +187,7 @@ inline fn PickWalk.unmark<I: IndexWord, M: PickMarks<I>>(
   edit picks: [I],
 ) -> Int? {
   @trail = proof_only(@trail.without_mark(at))
-  marks.follow(edit picks, at)
+  marks.follow(edit picks, at, @rows)
 }
 
 inline fn PickWalk.swap(edit self, a: Int, b: Int, edit batch: Batch) {
@@ -199,9 +201,15 @@ spec fn PickWalk.direction(self) -> Direction {
   if @pass == :backward { :backward } else { :forward }
 }
 
-// Apart from their marks, the picks are the given ones.
-pub spec fn has_picks<I: IndexWord, M: PickMarks<I>>(marks: M, picks: [I], given: [Int]) -> Bool {
-  picks.size == given.size and every at, row in given { marks.entry(picks, at).bits() == row }
+// Apart from their marks, the picks name the given rows.
+pub spec fn has_picks<I: IndexWord, M: PickMarks<I>>(
+  marks: M,
+  picks: [I],
+  given: [Int],
+  rows: Int,
+) -> Bool {
+  picks.size == given.size
+    and every at, row in given { row_of(marks.entry(picks, at), rows) == row }
 }
 
 // What's true between steps.
@@ -215,9 +223,10 @@ pub spec fn PickWalk.is_under_way<I: IndexWord, M: PickMarks<I>>(
 ) -> Bool {
   @trail.picks == given
     and @trail.rows == rows
+    and @rows == rows
     and @direction() == direction
     and @trail.is_sound(@start, @at)
-    and has_picks(marks, picks, given)
+    and has_picks(marks, picks, given, rows)
     and (every at, is_marked in @trail.marked { marks.has(picks, at) == is_marked })
     and match @pass {
       :chains => @trail.is_on_chains(@start, @at)

@@ -5,7 +5,10 @@ pub trait IndexWord: Plain {
   // The type's highest bit. A list whose indices are all below this has that bit to spare.
   const top_bit: u64
 
-  // The value in two's complement, so a negative one is out of range for any list.
+  // Whether the type has negative values. As picks, those count from the end.
+  const is_signed: Bool = false
+
+  // The value in two's complement, so a negative one is out of range for any order.
   bits(self) -> u64
 
   // The value that has as many of these low bits as the type holds.
@@ -37,6 +40,36 @@ pub trait IndexWord: Plain {
 
     Self.from_bits(@bits() | Self.top_bit)
   }
+
+  // These three are for lists that need their sign. The mark is the bit below that, when it
+  // differs.
+  internal is_flipped(self) -> Bool { ((@bits() ^ (@bits() >> 1)) & (Self.top_bit >> 1)) != 0 }
+
+  internal unflipped(self) -> Self {
+    claim if @is_flipped() { not result.is_flipped() } else { identical(result, self) }
+
+    below_sign = Self.top_bit >> 1
+    Self.from_bits((@bits() & ~below_sign) | ((@bits() >> 1) & below_sign))
+  }
+
+  internal flipped(self) -> Self {
+    claim result.is_flipped() and identical(result.unflipped(), @unflipped())
+
+    Self.from_bits(@unflipped().bits() ^ (Self.top_bit >> 1))
+  }
+
+  // The row that this names as a pick.
+  internal row(self, rows: Size) -> Int {
+    claim result == row_of(self, rows)
+
+    value = Int.wrap(@bits())
+    if Self.is_signed and value < 0 { rows + value } else { Int(@bits()) }
+  }
+}
+
+// The row that a pick names, which may be out of range.
+pub spec fn row_of<I: IndexWord>(pick: I, rows: Int) -> Int {
+  if I.is_signed and pick.bits() >= 1 << 63 { rows + pick.bits() - (1 << 64) } else { pick.bits() }
 }
 
 pub u8 is IndexWord {
@@ -65,24 +98,28 @@ pub u64 is IndexWord {
 
 pub i8 is IndexWord {
   top_bit = 1 << 7
+  is_signed = true
   fn bits(self) -> u64 { u64.wrap(self) }
   fn from_bits(bits: u64) -> i8 { i8.wrap(bits) }
 }
 
 pub i16 is IndexWord {
   top_bit = 1 << 15
+  is_signed = true
   fn bits(self) -> u64 { u64.wrap(self) }
   fn from_bits(bits: u64) -> i16 { i16.wrap(bits) }
 }
 
 pub i32 is IndexWord {
   top_bit = 1 << 31
+  is_signed = true
   fn bits(self) -> u64 { u64.wrap(self) }
   fn from_bits(bits: u64) -> i32 { i32.wrap(bits) }
 }
 
 pub Int is IndexWord {
   top_bit = 1 << 63
+  is_signed = true
   fn bits(self) -> u64 { u64.wrap(self) }
   fn from_bits(bits: u64) -> Int { Int.wrap(bits) }
 }

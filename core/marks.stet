@@ -219,7 +219,7 @@ pub fn mark_aside<I: IndexWord>(order: [I]) -> BitSet fails Refusal {
 }
 
 // An empty set that won't have to grow.
-fn room_for(size: Size) -> BitSet { BitSet.of_words(List.filled(size.ceil_div(64), u64(0))) }
+pub fn room_for(size: Size) -> BitSet { BitSet.of_words(List.filled(size.ceil_div(64), u64(0))) }
 
 // Like Marks.visit, for the marks from mark_aside.
 pub inline fn visit_aside<I: IndexWord>(order: [I], edit marks: BitSet, at: Int) -> Int? {

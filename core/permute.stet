@@ -62,7 +62,7 @@ pub fn picked_rows<I: IndexWord>(
   var marks = Marks.blank(picks, rows)
   mark_picked(edit marks, edit picks, rows)
   proof holds_front(old picks, rows)
-  var walk = PickWalk(edit marks, edit picks, given, proof_only(rows), direction)
+  var walk = PickWalk(edit marks, edit picks, given, rows, direction)
   while walk.fill(edit mover.batch, edit marks, edit picks) {
     invariant walk.is_under_way(marks, picks, given, rows, direction)
       and mover.earlier == walk.trail.swaps

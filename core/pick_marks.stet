@@ -1,6 +1,6 @@
 // How the check and the walk read picks, and keep a mark for each of their positions.
 
-import ./index_word { IndexWord }
+import ./index_word { IndexWord, row_of }
 import ./marks { Marks }
 
 // Each kind of marks gets its own copy of the check and the walk, so none slows down another. A
@@ -14,8 +14,8 @@ pub trait PickMarks<I: IndexWord> {
     require 0 <= at < picks.size
 
   // The row that's picked at a position, whether it's marked or not.
-  row_at(self, picks: [I], at: Int) -> Int
-    claim 0 <= at < picks.size and result == @entry(picks, at).bits()
+  row_at(self, picks: [I], at: Int, rows: Size) -> Int
+    claim 0 <= at < picks.size and result == row_of(@entry(picks, at), rows)
 
   is_set(self, picks: [I], at: Int) -> Bool
     claim result == @has(picks, at)
@@ -31,10 +31,10 @@ pub trait PickMarks<I: IndexWord> {
 
   // Returns the row that's picked at a position and clears its mark, or returns none if it has
   // none.
-  follow(edit self, edit picks: [I], at: Int) -> Int?
+  follow(edit self, edit picks: [I], at: Int, rows: Size) -> Int?
     claim (result is not none) == (old self).has(old picks, at)
     claim if result is some(row) {
-      0 <= at < picks.size and row == (old self).entry(old picks, at).bits()
+      0 <= at < picks.size and row == row_of((old self).entry(old picks, at), rows)
     }
     claim every other in 0..picks.size {
       @has(picks, other) == (other != at and (old self).has(old picks, other))
@@ -51,6 +51,7 @@ pub trait PickMarks<I: IndexWord> {
     }
 }
 
+// These are an order's marks, which suit picks that have no negative number.
 pub Marks is PickMarks {
   spec fn has(self, picks: [I], at: Int) -> Bool { @has(picks, at) }
   spec fn is_on_heap(self) -> Bool { self is :aside(_) }
@@ -61,10 +62,14 @@ pub Marks is PickMarks {
     @entry(picks, at)
   }
 
-  inline fn row_at(self, picks: [I], at: Int) -> Int { @index_at(picks, at) }
+  inline fn row_at(self, picks: [I], at: Int, _rows: Size) -> Int { @index_at(picks, at) }
   inline fn is_set(self, picks: [I], at: Int) -> Bool { @is_set(picks, at) }
   inline fn add(edit self, edit picks: [I], at: Int) -> Bool { @add(edit picks, at) }
-  inline fn follow(edit self, edit picks: [I], at: Int) -> Int? { @visit(edit picks, at) }
+
+  inline fn follow(edit self, edit picks: [I], at: Int, _rows: Size) -> Int? {
+    @visit(edit picks, at)
+  }
+
   inline fn remove_all(edit self, edit picks: [I]) { @remove_all(edit picks) }
 }
 

@@ -35,7 +35,7 @@ pub fn mark_picked<I: IndexWord, M: PickMarks<I>>(edit marks: M, edit picks: [I]
     invariant repeats_are_below(old picks, left.picks, left.rows)
 
     low = max(left.rows - picks.size, 0)
-    left = mark_window(edit marks, edit picks, low, left.picks, given)
+    left = mark_window(edit marks, edit picks, rows, low, left.picks, given)
     if low == 0 { break }  // The last window is the front, and keeps its marks.
     marks.remove_all(edit picks)
   }
@@ -54,6 +54,7 @@ data Unchecked { rows: Int, picks: Int }
 fn mark_window<I: IndexWord, M: PickMarks<I>>(
   edit marks: M,
   edit picks: [I],
+  rows: Size,
   low: Int,
   count: Int,
   given: ProofOnly<List<I>>,
@@ -65,20 +66,20 @@ fn mark_window<I: IndexWord, M: PickMarks<I>>(
   claim result.picks == count or not is_distinct_up_to(given, picks.size)
   claim repeats_are_below(given, result.picks, result.rows) and result.rows <= max(low, 0)
 
-  var rows = 0
+  var rows_left = 0
   for at in 0..count {
     invariant marks.hides(picks, given) and marks.is_on_heap() == (old marks).is_on_heap()
     invariant has_window(marks, picks, given, low, at)
 
-    row = marks.row_at(picks, at)
+    row = marks.row_at(picks, at, rows)
     if 0 <= row - low < picks.size and not marks.add(edit picks, row - low) {
-      return Unchecked { rows, picks: at }
+      return Unchecked { rows: rows_left, picks: at }
     }
 
-    rows = max(rows, if row < low { row + 1 } else { 0 })
+    rows_left = max(rows_left, if row < low { row + 1 } else { 0 })
   }
 
-  Unchecked { rows, picks: count }
+  Unchecked { rows: rows_left, picks: count }
 }
 
 // The claims above are written in these terms.

@@ -64,7 +64,7 @@ pub fn Swaps.of_picks(picks: [I], rows: Size) -> Swaps<I> fails Refusal {
   var lent = copy picks, marks = Marks.blank(picks, rows)
   mark_picked(edit marks, edit lent, rows)
   proof holds_front(picks, rows)
-  var walk = PickWalk(edit marks, edit lent, given, proof_only(rows), :forward)
+  var walk = PickWalk(edit marks, edit lent, given, rows, :forward)
   var batch = Batch(), steps = List<(I, I)>()
   while walk.fill(edit batch, edit marks, edit lent) {
     invariant walk.is_under_way(marks, lent, given, rows, :forward)

@@ -121,7 +121,7 @@ fn apply_and_undo_swaps<I: IndexWord>(split: Swaps<I>, edit items: [Text]) {
   split.apply(edit items)
   spec between = items
   split.undo(edit items)
-  proof same_swaps_same_start(between, old items, items, positions(split.steps))
+  proof same_swaps_same_start(between, old items, items, positions(split.steps, split.size))
 }
 
 // No other list of swaps does the order in fewer steps.
@@ -134,7 +134,7 @@ fn count_steps<I: IndexWord>(order: [I], other: [(Int, Int)]) -> Size {
 
   split = Swaps.of(order)
   proof if does_the_order {
-    direct_swaps_are_fewest(positions(split.steps), other, indices(order))
+    direct_swaps_are_fewest(positions(split.steps, split.size), other, indices(order))
   }
 
   split.steps.size
@@ -234,7 +234,7 @@ fn count_pick_steps<I: IndexWord>(picks: [I], rows: Size, other: [(Int, Int)]) -
 
   split = Swaps.of_picks(picks, rows)
   proof if does_the_picks {
-    direct_swaps_are_fewest(positions(split.steps), other, order)
+    direct_swaps_are_fewest(positions(split.steps, split.size), other, order)
   }
 
   split.steps.size
@@ -255,7 +255,7 @@ fn make_call(call: Call, edit order: [u32], arrays: fn(edit Mover)) {
     :apply_swaps => Swaps.of(order).apply_all(arrays)
     :undo_swaps => {
       split = Swaps.of(order)
-      proof reversal_goes_backward(positions(split.steps), indices(order))
+      proof reversal_goes_backward(positions(split.steps, split.size), indices(order))
       split.undo_all(arrays)
     }
   }
@@ -347,7 +347,7 @@ fn make_pick_call(call: Call, edit picks: [u32], rows: Size, arrays: fn(edit Mov
     :apply_swaps => Swaps.of_picks(picks, rows).apply_all(arrays)
     :undo_swaps => {
       split = Swaps.of_picks(picks, rows)
-      proof reversal_goes_backward(positions(split.steps), padded(indices(picks), rows))
+      proof reversal_goes_backward(positions(split.steps, split.size), padded(indices(picks), rows))
       split.undo_all(arrays)
     }
   }

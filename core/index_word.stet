@@ -58,6 +58,13 @@ pub trait IndexWord: Plain {
     Self.from_bits(@unflipped().bits() ^ (Self.top_bit >> 1))
   }
 
+  // The value that the same bits have in an unsigned type of this width.
+  internal unsigned(self) -> u64 {
+    claim result == row_of(self, 2 * Self.top_bit)
+
+    if Self.is_signed { @bits() & (Self.top_bit | (Self.top_bit - 1)) } else { @bits() }
+  }
+
   // The row that this names as a pick.
   internal row(self, rows: Size) -> Int {
     claim result == row_of(self, rows)

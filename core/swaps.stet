@@ -3,7 +3,7 @@
 import ./batch { Batch }
 import ./chains { PickWalk }
 import ./cycles { Walk, moves_by }
-import ./index_word { IndexWord }
+import ./index_word { IndexWord, row_of }
 import ./links { ReadOnly }
 import ./marks { Marks, check_range, indices }
 import ./mover { Mover }
@@ -18,21 +18,39 @@ import ./walkers
 pub type Swaps<I: IndexWord> {
   // The count of rows, which every array must have.
   pub readonly size: Size,
-  // Pairs of positions that trade items, in the order in which they do.
+  // Pairs of positions that trade items, in the order in which they do. Negative picks can reach
+  // positions that are too large for I. Such a number is negative here, and `positions_of` reads
+  // it.
   pub readonly steps: List<(I, I)>,
 }
-  claim is_within(positions(@steps), @size)
+  claim is_within(positions(@steps, @size), @size)
 
 // The steps as plain numbers.
-pub spec fn positions<I: IndexWord>(steps: [(I, I)]) -> [(Int, Int)] {
-  steps.map(((a, b)) => (Int.wrap(a.bits()), Int.wrap(b.bits())))
+pub spec fn positions<I: IndexWord>(steps: [(I, I)], rows: Int) -> [(Int, Int)] {
+  steps.map(((a, b)) => (row_of(a, 2 * I.top_bit), row_of(b, rows)))
+}
+
+// The two positions that one of the steps trades.
+pub inline fn Swaps.positions_of(self, step: (I, I)) -> (Int, Int) {
+  claim [result] == positions([step], @size)
+
+  (Int(step.0.unsigned()), step.1.row(@size))
+}
+
+// The step for a position in the front and a picked row. A row that's too large for I was picked by
+// a negative number, and is kept as that. The front can't have more positions than I has values, so
+// those fit if the sign bit is used too.
+inline fn step_for<I: IndexWord>(front: Int, row: Int, rows: Size) -> (I, I) {
+  pick = if I.is_signed and row >= I.top_bit { row - rows } else { row }
+  (I.from_bits(u64.wrap(front)), I.from_bits(u64.wrap(pick)))
 }
 
 // Checks an order and splits it. The order is only read, so this keeps its marks aside.
 pub fn Swaps.of(order: [I]) -> Swaps<I> fails Refusal {
   claim succeeds == marks.is_order(order)
   claim if succeeds {
-    result.size == order.size and moves_by(positions(result.steps), marks.indices(order), :forward)
+    result.size == order.size
+      and moves_by(positions(result.steps, order.size), marks.indices(order), :forward)
   }
 
   given: ProofOnly<List<Int>> = proof_only(marks.indices(order))
@@ -41,10 +59,10 @@ pub fn Swaps.of(order: [I]) -> Swaps<I> fails Refusal {
   var batch = Batch(), steps = List<(I, I)>()
   while walk.fill(edit batch, edit links, edit nothing) {
     invariant walk.is_under_way(links, nothing, given, :forward)
-    invariant positions(steps) == walk.trail.swaps
+    invariant positions(steps, order.size) == walk.trail.swaps
 
     proof marks.holds_every_position(order)
-    add_steps(edit steps, batch.swaps())
+    add_steps(edit steps, batch.swaps(), order.size)
   }
 
   Swaps { size: order.size, steps }
@@ -56,7 +74,7 @@ pub fn Swaps.of_picks(picks: [I], rows: Size) -> Swaps<I> fails Refusal {
   claim succeeds == are_picks(picks, rows)
   claim if succeeds {
     result.size == rows
-      and moves_by(positions(result.steps), padded(indices(picks), rows), :forward)
+      and moves_by(positions(result.steps, rows), padded(indices(picks), rows), :forward)
   }
 
   given: ProofOnly<List<Int>> = proof_only(indices(picks))
@@ -68,9 +86,9 @@ pub fn Swaps.of_picks(picks: [I], rows: Size) -> Swaps<I> fails Refusal {
   var batch = Batch(), steps = List<(I, I)>()
   while walk.fill(edit batch, edit marks, edit lent) {
     invariant walk.is_under_way(marks, lent, given, rows, :forward)
-    invariant positions(steps) == walk.trail.swaps
+    invariant positions(steps, rows) == walk.trail.swaps
 
-    add_steps(edit steps, batch.swaps())
+    add_steps(edit steps, batch.swaps(), rows)
   }
 
   Swaps { size: rows, steps }
@@ -80,7 +98,7 @@ pub fn Swaps.of_picks(picks: [I], rows: Size) -> Swaps<I> fails Refusal {
 pub fn Swaps.apply<I: IndexWord, T: Any>(self, edit items: [T]) fails Refusal {
   claim succeeds == (items.size == @size)
   claim if succeeds {
-    is_swapped(items, old items, positions(@steps))
+    is_swapped(items, old items, positions(@steps, @size))
   } else {
     identical(items, old items)
   }
@@ -97,27 +115,28 @@ pub fn Swaps.apply<I: IndexWord, T: Any>(self, edit items: [T]) fails Refusal {
     spec made = made + arrays.swaps()
   })
 
-  prove made == positions(@steps)
+  prove made == positions(@steps, @size)
 }
 
 // Does that to several arrays together, and takes the same kind of closure as `reorder.apply_all`.
 pub fn Swaps.apply_all(self, arrays: fn(edit Mover)) fails Refusal {
   var mover = Mover.checked(@size, arrays)
-  for done, (a, b) in @steps {
-    invariant mover.earlier + mover.swaps() == positions(@steps)[..done]
+  for done, step in @steps {
+    invariant mover.earlier + mover.swaps() == positions(@steps, @size)[..done]
 
-    mover.swap(Int(a.bits()), Int(b.bits()), arrays)
+    (a, b) = @positions_of(step)
+    mover.swap(a, b, arrays)
   }
 
   mover.flush(arrays)
-  prove mover.earlier == positions(@steps)
+  prove mover.earlier == positions(@steps, @size)
 }
 
 // Reverses `apply`.
 pub fn Swaps.undo<I: IndexWord, T: Any>(self, edit items: [T]) fails Refusal {
   claim succeeds == (items.size == @size)
   claim if succeeds {
-    is_swapped(old items, items, positions(@steps))
+    is_swapped(old items, items, positions(@steps, @size))
   } else {
     identical(items, old items)
   }
@@ -134,31 +153,32 @@ pub fn Swaps.undo<I: IndexWord, T: Any>(self, edit items: [T]) fails Refusal {
     spec made = made + arrays.swaps()
   })
 
-  prove made == positions(@steps).reversed()
-  proof reversal_undoes(items, given, positions(@steps))
+  prove made == positions(@steps, @size).reversed()
+  proof reversal_undoes(items, given, positions(@steps, @size))
 }
 
 // Reverses `apply_all`, and takes the same kind of closure.
 pub fn Swaps.undo_all(self, arrays: fn(edit Mover)) fails Refusal {
   var mover = Mover.checked(@size, arrays)
-  for left, (a, b) in reverse @steps {
-    invariant mover.earlier + mover.swaps() == positions(@steps)[left..].reversed()
+  for left, step in reverse @steps {
+    invariant mover.earlier + mover.swaps() == positions(@steps, @size)[left..].reversed()
 
-    mover.swap(Int(a.bits()), Int(b.bits()), arrays)
+    (a, b) = @positions_of(step)
+    mover.swap(a, b, arrays)
   }
 
   mover.flush(arrays)
-  prove mover.earlier == positions(@steps).reversed()
+  prove mover.earlier == positions(@steps, @size).reversed()
 }
 
-fn add_steps<I: IndexWord>(edit steps: List<(I, I)>, swaps: [(Int, Int)]) {
+fn add_steps<I: IndexWord>(edit steps: List<(I, I)>, swaps: [(Int, Int)], rows: Size) {
   proved require every (a, b) in swaps {
-    a >= 0 and b >= 0 and I.from_bits(u64(a)).bits() == a and I.from_bits(u64(b)).bits() == b
+    0 <= a < rows and 0 <= b < rows and positions([step_for<I>(a, b, rows)], rows) == [(a, b)]
   }
 
-  claim positions(steps) == positions(old steps) + swaps
+  claim positions(steps, rows) == positions(old steps, rows) + swaps
 
   done = steps.size
   steps.grow_by(swaps.size, (I.from_bits(0), I.from_bits(0)))
-  for k, (a, b) in swaps { steps[done + k] = (I.from_bits(u64(a)), I.from_bits(u64(b))) }
+  for k, (a, b) in swaps { steps[done + k] = step_for(a, b, rows) }
 }

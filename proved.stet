@@ -7,7 +7,7 @@ import ./core/fewest { direct_swaps_are_fewest }
 import ./core/marks { indices, is_order, names_every_position }
 import ./core/padding { head, is_picked, links_keep_heads, origin, padded, padding_is_order }
 import ./core/permute { is_gathered, items_land, picked_items_land }
-import ./core/picks { are_picks, holds_front }
+import ./core/picks { are_picks, front_fits, rows_of }
 import ./core/swap_lists { is_swapped, is_within, same_swaps_same_start, source, swaps_chain }
 import ./core/swaps { positions }
 import ./reorder { IndexWord, Mover, Swaps }
@@ -142,10 +142,10 @@ fn count_steps<I: IndexWord>(order: [I], other: [(Int, Int)]) -> Size {
 
 // Picks put the rows where the README says.
 fn place_picks<I: IndexWord>(edit picks: [I], rows: Size, edit items: [Text]) {
-  spec chosen = indices(old picks)
+  spec chosen = rows_of(old picks, rows)
 
   claim if succeeds {
-    every at, pick in old picks { items[at] == (old items)[pick.bits()] }
+    every at, row in chosen { items[at] == (old items)[row] }
   }
 
   claim if succeeds {
@@ -170,7 +170,7 @@ fn place_picks<I: IndexWord>(edit picks: [I], rows: Size, edit items: [Text]) {
   }
 
   reorder.apply_picks(edit picks, rows, edit items)
-  proof holds_front(picks, rows)
+  proof front_fits(picks, rows)
   proof padding_is_order(chosen, rows)
   proof links_lead_from_heads(chosen, rows)
 }
@@ -201,14 +201,18 @@ fn pick_and_undo<I: IndexWord>(edit picks: [I], rows: Size, edit items: [Text]) 
 
   reorder.apply_picks(edit picks, rows, edit items)
   reorder.undo_picks(edit picks, rows, edit items)
-  proof holds_front(picks, rows)
-  proof padding_is_order(indices(picks), rows)
+  proof front_fits(picks, rows)
+  proof padding_is_order(rows_of(picks, rows), rows)
 }
 
 // Swaps do what their picks do.
 fn pick_as_swaps<I: IndexWord>(picks: [I], rows: Size, edit items: [Text]) {
   claim succeeds == (are_picks(picks, rows) and items.size == rows)
-  claim if succeeds { is_picked(items, old items, indices(picks)) } else { items == old items }
+  claim if succeeds {
+    is_picked(items, old items, rows_of(picks, rows))
+  } else {
+    items == old items
+  }
 
   split = Swaps.of_picks(picks, rows)
   split.apply(edit items)
@@ -216,7 +220,11 @@ fn pick_as_swaps<I: IndexWord>(picks: [I], rows: Size, edit items: [Text]) {
 
 fn undo_picks_as_swaps<I: IndexWord>(picks: [I], rows: Size, edit items: [Text]) {
   claim succeeds == (are_picks(picks, rows) and items.size == rows)
-  claim if succeeds { is_picked(old items, items, indices(picks)) } else { items == old items }
+  claim if succeeds {
+    is_picked(old items, items, rows_of(picks, rows))
+  } else {
+    items == old items
+  }
 
   split = Swaps.of_picks(picks, rows)
   split.undo(edit items)
@@ -224,7 +232,7 @@ fn undo_picks_as_swaps<I: IndexWord>(picks: [I], rows: Size, edit items: [Text])
 
 // No other list of swaps gives the picks' arrangement in fewer steps. No array has over 2^48 rows.
 fn count_pick_steps<I: IndexWord>(picks: [I], rows: Size, other: [(Int, Int)]) -> Size {
-  spec order = padded(indices(picks), rows)
+  spec order = padded(rows_of(picks, rows), rows)
   spec does_the_picks = rows <= 1 << 48
     and is_within(other, rows)
     and every at, row in order { source(other, at) == row }
@@ -347,7 +355,10 @@ fn make_pick_call(call: Call, edit picks: [u32], rows: Size, arrays: fn(edit Mov
     :apply_swaps => Swaps.of_picks(picks, rows).apply_all(arrays)
     :undo_swaps => {
       split = Swaps.of_picks(picks, rows)
-      proof reversal_goes_backward(positions(split.steps, split.size), padded(indices(picks), rows))
+      proof reversal_goes_backward(
+        positions(split.steps, split.size),
+        padded(rows_of(picks, rows), rows),
+      )
       split.undo_all(arrays)
     }
   }
@@ -392,7 +403,7 @@ pub fn place_picked_rows(
   edit names: [Text],
   edit prices: [Int],
 ) {
-  spec chosen = indices(old picks)
+  spec chosen = rows_of(old picks, rows)
 
   claim if succeeds and call.direction == :forward {
     is_picked(names, old names, chosen) and is_picked(prices, old prices, chosen)

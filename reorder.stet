@@ -5,7 +5,8 @@
 // position that the item for position `i` comes from, so [2, 0, 1] turns a, b, c into c, a, b.
 //
 // Picks are different row numbers, given with the table's count of rows. They're like the start of
-// an order, so [2, 0] brings c, a to the front of a, b, c, d.
+// an order, so [2, 0] brings c, a to the front of a, b, c, d. A negative pick counts from the end,
+// so -1 is the last row.
 //
 // Most calls take the list with `edit`, since they keep their visited marks in its top bits. They
 // hand it back exactly as it was, unless they say that they change it.
@@ -14,11 +15,11 @@ pub module
 
 import ./core/algebra
 import ./core/index_word
-import ./core/marks { Marks, check_range, indices }
+import ./core/marks { Marks }
 import ./core/mover
 import ./core/padding { is_picked }
 import ./core/permute { is_gathered, items_land, picked_items_land }
-import ./core/picks { are_picks, mark_picked }
+import ./core/picks { are_picks, check_all, rows_of }
 import ./core/refusal
 import ./core/swap_lists { is_swapped, swaps_chain }
 import ./core/swaps
@@ -143,10 +144,7 @@ pub fn check_picks<I: IndexWord>(edit picks: [I], rows: Size) fails Refusal {
   claim succeeds == are_picks(old picks, rows)
   claim identical(picks, old picks)
 
-  check_range(picks, rows)
-  var marks = Marks.blank(picks, rows)
-  mark_picked(edit marks, edit picks, rows)
-  marks.clear(edit picks)
+  check_all(edit picks, rows)
 }
 
 // Brings the picked items to the front of one array, so that position i gets the item that was at
@@ -157,7 +155,7 @@ pub fn apply_picks<I: IndexWord, T: Any>(edit picks: [I], rows: Size, edit items
   claim succeeds == (are_picks(old picks, rows) and items.size == rows)
   claim identical(picks, old picks)
   claim if fails { identical(items, old items) }
-  claim if succeeds { is_picked(items, old items, indices(picks)) }
+  claim if succeeds { is_picked(items, old items, rows_of(picks, rows)) }
 
   spec given = items
   spec var made: [(Int, Int)] = []
@@ -171,7 +169,7 @@ pub fn apply_picks<I: IndexWord, T: Any>(edit picks: [I], rows: Size, edit items
     spec made = made + arrays.swaps()
   })
 
-  proof picked_items_land(items, given, made, indices(picks), :forward)
+  proof picked_items_land(items, given, made, rows_of(picks, rows), :forward)
 }
 
 // Does that to several arrays together, and takes the same kind of closure as `apply_all`.
@@ -188,7 +186,7 @@ pub fn undo_picks<I: IndexWord, T: Any>(edit picks: [I], rows: Size, edit items:
   claim succeeds == (are_picks(old picks, rows) and items.size == rows)
   claim identical(picks, old picks)
   claim if fails { identical(items, old items) }
-  claim if succeeds { is_picked(old items, items, indices(picks)) }
+  claim if succeeds { is_picked(old items, items, rows_of(picks, rows)) }
 
   spec given = items
   spec var made: [(Int, Int)] = []
@@ -202,7 +200,7 @@ pub fn undo_picks<I: IndexWord, T: Any>(edit picks: [I], rows: Size, edit items:
     spec made = made + arrays.swaps()
   })
 
-  proof picked_items_land(items, given, made, indices(picks), :backward)
+  proof picked_items_land(items, given, made, rows_of(picks, rows), :backward)
 }
 
 // Reverses `apply_picks_all`, and takes the same kind of closure.

@@ -4,11 +4,13 @@ import ./batch { Batch }
 import ./chains { PickWalk }
 import ./cycles { Direction, Walk, moves_by }
 import ./index_word { IndexWord }
-import ./marks { Marks, check_range, indices, is_order }
+import ./marks { Marks, indices, is_order }
 import ./mover { Mover }
 import ./padding { is_picked, padded }
-import ./picks { holds_front, mark_picked }
+import ./pick_marks { PickMarks }
+import ./picks { check_rows, front_fits, mark_picked, rows_of }
 import ./refusal { Refusal }
+import ./signed_marks { SignedMarks }
 import ./swap_lists { is_swapped, reversal_is_inverse }
 import ./walkers
 
@@ -57,11 +59,31 @@ pub fn picked_rows<I: IndexWord>(
   claim identical(picks, old picks)
 
   var mover = Mover.checked(rows, each_array)
-  given: ProofOnly<List<Int>> = proof_only(indices(picks))
-  check_range(picks, rows)
-  var marks = Marks.blank(picks, rows)
+  match check_rows(picks, rows) {
+    :none_negative =>
+      move_picked(Marks.blank(picks, rows), edit picks, rows, direction, edit mover, each_array)
+    :some_negative => move_picked(
+      SignedMarks.blank(picks, rows),
+      edit picks,
+      rows,
+      direction,
+      edit mover,
+      each_array,
+    )
+  }
+}
+
+fn move_picked<I: IndexWord, M: PickMarks<I>>(
+  take marks: M,
+  edit picks: [I],
+  rows: Size,
+  direction: Direction,
+  edit mover: Mover,
+  each_array: fn(edit Mover),
+) fails Refusal {
+  given: ProofOnly<List<Int>> = proof_only(rows_of(picks, rows))
   mark_picked(edit marks, edit picks, rows)
-  proof holds_front(old picks, rows)
+  proof front_fits(old picks, rows)
   var walk = PickWalk(edit marks, edit picks, given, rows, direction)
   while walk.fill(edit mover.batch, edit marks, edit picks) {
     invariant walk.is_under_way(marks, picks, given, rows, direction)

@@ -5,21 +5,60 @@
 // passes together take about a step for each row. Rows that nobody picked are skipped between
 // windows, so a few picks take a few passes, however many rows there are.
 
-import ./index_word { IndexWord }
-import ./marks { is_distinct_up_to, is_in_range, is_named_before }
+import ./index_word { IndexWord, row_of }
+import ./marks { Marks }
+import ./padding { are_different }
 import ./pick_marks { PickMarks }
 import ./refusal { Refusal }
+import ./signed_marks { SignedMarks }
+
+// Fails unless the picks name different rows of the table.
+pub fn check_all<I: IndexWord>(edit picks: [I], rows: Size) fails Refusal {
+  claim succeeds == are_picks(old picks, rows)
+  claim identical(picks, old picks)
+
+  match check_rows(picks, rows) {
+    :none_negative => check_repeats(Marks.blank(picks, rows), edit picks, rows)
+    :some_negative => check_repeats(SignedMarks.blank(picks, rows), edit picks, rows)
+  }
+}
+
+// This says which kind of marks a list needs.
+pub type Signs = none_negative | some_negative
+
+// Fails if a pick is out of range. This has to pass before any bit is borrowed.
+pub fn check_rows<I: IndexWord>(picks: [I], rows: Size) -> Signs fails Refusal {
+  claim succeeds == are_rows(rows_of(picks, rows), rows)
+  claim if succeeds { (result is :none_negative) == marks.is_in_range(picks, rows) }
+
+  first = picks.find_where(pick => pick.bits() >= u64(rows)) else return :none_negative
+  if not I.is_signed { fail :out_of_range(first) }
+  for at in first..picks.size {
+    if not (-rows <= Int.wrap(picks[at].bits()) < rows) { fail :out_of_range(at) }
+  }
+
+  :some_negative
+}
+
+fn check_repeats<I: IndexWord, M: PickMarks<I>>(take marks: M, edit picks: [I], rows: Size)
+    fails Refusal {
+  mark_picked(edit marks, edit picks, rows)
+  marks.remove_all(edit picks)
+}
 
 // Looks for a repeat in picks that are in range. Good picks are left with a mark on each position
 // in the front whose row is picked, so the caller has to follow those, or else call `remove_all`.
 // Any other list is left as it was.
 pub fn mark_picked<I: IndexWord, M: PickMarks<I>>(edit marks: M, edit picks: [I], rows: Size)
     fails Refusal {
-  proved require is_in_range(picks, rows) and marks.hides(picks, picks) and marks.has_none(picks)
+  spec named = rows_of(old picks, rows)
+
+  proved require are_rows(rows_of(picks, rows), rows)
+  proved require marks.hides(picks, picks) and marks.has_none(picks)
   claim succeeds == are_picks(old picks, rows)
   claim if fails { identical(picks, old picks) }
   claim if succeeds {
-    marks.hides(picks, old picks) and has_window(marks, picks, old picks, 0, picks.size)
+    marks.hides(picks, old picks) and has_window(marks, picks, named, 0, picks.size)
   }
 
   claim marks.is_on_heap() == (old marks).is_on_heap()
@@ -31,8 +70,8 @@ pub fn mark_picked<I: IndexWord, M: PickMarks<I>>(edit marks: M, edit picks: [I]
     invariant marks.hides(picks, old picks) and marks.has_none(picks)
     invariant marks.is_on_heap() == (old marks).is_on_heap()
     invariant 0 <= left.picks <= picks.size
-    invariant left.picks == picks.size or not is_distinct_up_to(old picks, picks.size)
-    invariant repeats_are_below(old picks, left.picks, left.rows)
+    invariant left.picks == picks.size or not are_different(named, rows)
+    invariant repeats_are_below(named, left.picks, left.rows)
 
     low = max(left.rows - picks.size, 0)
     left = mark_window(edit marks, edit picks, rows, low, left.picks, given)
@@ -59,17 +98,20 @@ fn mark_window<I: IndexWord, M: PickMarks<I>>(
   count: Int,
   given: ProofOnly<List<I>>,
 ) -> Unchecked {
+  spec named = rows_of(given, rows)
+
   proved require marks.hides(picks, given) and marks.has_none(picks)
-  proved require 0 <= count <= picks.size and repeats_are_below(given, count, low + picks.size)
+  proved require 0 <= count <= picks.size
+  proved require repeats_are_below(rows_of(given, rows), count, low + picks.size)
   claim marks.hides(picks, given) and marks.is_on_heap() == (old marks).is_on_heap()
-  claim 0 <= result.picks <= count and has_window(marks, picks, given, low, result.picks)
-  claim result.picks == count or not is_distinct_up_to(given, picks.size)
-  claim repeats_are_below(given, result.picks, result.rows) and result.rows <= max(low, 0)
+  claim 0 <= result.picks <= count and has_window(marks, picks, named, low, result.picks)
+  claim result.picks == count or not are_different(named, rows)
+  claim repeats_are_below(named, result.picks, result.rows) and result.rows <= max(low, 0)
 
   var rows_left = 0
   for at in 0..count {
     invariant marks.hides(picks, given) and marks.is_on_heap() == (old marks).is_on_heap()
-    invariant has_window(marks, picks, given, low, at)
+    invariant has_window(marks, picks, named, low, at)
 
     row = marks.row_at(picks, at, rows)
     if 0 <= row - low < picks.size and not marks.add(edit picks, row - low) {
@@ -84,38 +126,44 @@ fn mark_window<I: IndexWord, M: PickMarks<I>>(
 
 // The claims above are written in these terms.
 
-// No pick is out of range, and none is repeated.
+// The rows that the picks name.
+pub spec fn rows_of<I: IndexWord>(picks: [I], rows: Int) -> [Int] {
+  picks.map(pick => row_of(pick, rows))
+}
+
+// No pick is out of range, and no two name the same row.
 pub spec fn are_picks<I: IndexWord>(picks: [I], rows: Int) -> Bool {
-  is_in_range(picks, rows) and is_distinct_up_to(picks, picks.size)
+  are_different(rows_of(picks, rows), rows)
+}
+
+spec fn are_rows(named: [Int], rows: Int) -> Bool {
+  every row in named { 0 <= row < rows }
 }
 
 // The marks stand for the rows from `low` on, and are on just those that the first picks name.
 pub spec fn has_window<I: IndexWord, M: PickMarks<I>>(
   marks: M,
   picks: [I],
-  given: [I],
+  named: [Int],
   low: Int,
   count: Int,
 ) -> Bool {
   every at in 0..picks.size {
-    marks.has(picks, at) == is_named_before(given, count, low + at)
+    marks.has(picks, at) == any before in 0..count { named[before] == low + at }
   }
 }
 
 // Any row that the first picks name twice is among the first rows.
-spec fn repeats_are_below<I: IndexWord>(picks: [I], count: Int, rows: Int) -> Bool {
+spec fn repeats_are_below(named: [Int], count: Int, rows: Int) -> Bool {
   every j in 0..count {
-    every i in 0..j { picks[i].bits() != picks[j].bits() or picks[j].bits() < rows }
+    every i in 0..j { named[i] != named[j] or named[j] < rows }
   }
 }
 
-// Some pick is at least the front's last position, so every position there can be stored as an
-// index, even if the table has rows that can't.
-pub proof fn holds_front<I: IndexWord>(picks: [I], rows: Size) {
+// There are no more picks than rows.
+pub proof fn front_fits<I: IndexWord>(picks: [I], rows: Size) {
   require are_picks(picks, rows)
-  claim picks.size <= rows and every at in 0..picks.size { I.from_bits(u64(at)).bits() == at }
+  claim picks.size <= rows
 
-  if picks.size > 0 and every entry in picks { entry.bits() < picks.size - 1 } {
-    pigeonhole_in_range(picks, entry => entry.bits(), 0, picks.size - 1)
-  }
+  pigeonhole_in_range(rows_of(picks, rows), row => row, 0, rows)
 }

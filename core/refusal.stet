@@ -1,9 +1,9 @@
 // Why a call was refused. A call that's refused has changed nothing.
 pub type Refusal =
-  // The index at this position of the list is negative, or isn't less than the count of rows.
-  // For an order, that's the list's size.
+  // The index at this position of the list names no row. An order's indices go from 0 to its
+  // size - 1, and picks from minus the count of rows to that count - 1.
   | out_of_range(Int)
-  // The index at this position of the list is also at an earlier one.
+  // The index at this position of the list names the same row as an earlier one.
   | repeated(Int)
   | wrong_size(WrongSize)
   // A closure, or a part of its call, made two calls side by side, which could share an array.

@@ -5,11 +5,13 @@ import ./chains { PickWalk }
 import ./cycles { Walk, moves_by }
 import ./index_word { IndexWord, row_of }
 import ./links { ReadOnly }
-import ./marks { Marks, check_range, indices }
+import ./marks { Marks }
 import ./mover { Mover }
 import ./padding { padded }
-import ./picks { are_picks, holds_front, mark_picked }
+import ./pick_marks { PickMarks }
+import ./picks { are_picks, check_rows, front_fits, mark_picked, rows_of }
 import ./refusal { Refusal }
+import ./signed_marks { SignedMarks }
 import ./swap_lists { is_swapped, is_within, reversal_undoes, swaps_chain }
 import ./walkers
 
@@ -74,14 +76,21 @@ pub fn Swaps.of_picks(picks: [I], rows: Size) -> Swaps<I> fails Refusal {
   claim succeeds == are_picks(picks, rows)
   claim if succeeds {
     result.size == rows
-      and moves_by(positions(result.steps, rows), padded(indices(picks), rows), :forward)
+      and moves_by(positions(result.steps, rows), padded(rows_of(picks, rows), rows), :forward)
   }
 
-  given: ProofOnly<List<Int>> = proof_only(indices(picks))
-  check_range(picks, rows)
-  var lent = copy picks, marks = Marks.blank(picks, rows)
+  match check_rows(picks, rows) {
+    :none_negative => split_picks(Marks.blank(picks, rows), picks, rows)
+    :some_negative => split_picks(SignedMarks.blank(picks, rows), picks, rows)
+  }
+}
+
+fn split_picks<I: IndexWord, M: PickMarks<I>>(take marks: M, picks: [I], rows: Size) -> Swaps<I>
+    fails Refusal {
+  given: ProofOnly<List<Int>> = proof_only(rows_of(picks, rows))
+  var lent = copy picks
   mark_picked(edit marks, edit lent, rows)
-  proof holds_front(picks, rows)
+  proof front_fits(picks, rows)
   var walk = PickWalk(edit marks, edit lent, given, rows, :forward)
   var batch = Batch(), steps = List<(I, I)>()
   while walk.fill(edit batch, edit marks, edit lent) {

@@ -20,14 +20,16 @@ test "a repeated pick is refused, in the front or beyond it" {
 
 test "a pick that's out of range is refused, ahead of a repeat" {
   expect verdict([3, 3, 6], 6) == :out_of_range(2)
-  expect verdict([-1], 6) == :out_of_range(0)
+  expect verdict([-7], 6) == :out_of_range(0)
   expect verdict([0], 0) == :out_of_range(0)
 }
 
 test "a pick with its top bit set isn't taken for a marked one" {
   expect verdict([u8(72), 200], 128) == :out_of_range(1)
   expect verdict([u8(72), 200], 201) is none
-  expect verdict([i8(72), -56], each(128, 1000)) == :out_of_range(1)
+  expect verdict([i8(72), -56], 128) == :repeated(1)
+  expect verdict([i8(72), -56], 1000) is none
+  expect verdict([i8(8), -56], 55) == :out_of_range(1)
 }
 
 test "every short list of picks gets the plain verdict" {

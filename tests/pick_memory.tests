@@ -40,7 +40,7 @@ test "picks take no heap memory, up to the last count of rows that has a spare b
 
 test "nor to refuse picks" {
   var picks = plain.shuffled_picks(each(2, 500, 5000), 5000, 1)
-  picks.push(each(-1, 5000, picks[0]))
+  picks.push(each(-5001, 5000, picks[0]))
   expect most_bytes(picks.map(i32), 5000, plain.picks_refusal(picks, 5000)) == 0
 }
 

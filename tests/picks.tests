@@ -61,7 +61,7 @@ fn expect_as_swaps<I: IndexWord>(picks: [I], arranged: [Int], refusal: Refusal?)
   expect alone == plain.identity(rows) and ids == alone and names == ids.map(id => "row {id}")
 }
 
-fn expect_letters(picks: [Int], arranged: Str, swap_count: Int) {
+fn expect_letters<I: IndexWord + Equal>(picks: [I], arranged: Str, swap_count: Int) {
   expect_result(picks, arranged.bytes.map(letter => Int(letter - 'a')), none)
   expect Swaps.of_picks(picks, arranged.size).steps.size == swap_count
 }
@@ -81,9 +81,9 @@ test "picked rows come to the front, and those that they displace go where they 
 }
 
 test "there may be no picks, or one for every row" {
-  expect_letters([], "abcdef", 0)
+  expect_letters(List<Int>(), "abcdef", 0)
   expect_letters([0, 1], "abcdef", 0)
-  expect_letters([], "", 0)
+  expect_letters(List<Int>(), "", 0)
   expect_letters([1, 2, 0], "bca", 2)
 }
 
@@ -93,7 +93,7 @@ test "bad picks are refused with nothing changed" {
   expect_result([5, 0, 0, 5], six, :repeated(2))
   expect_result([0, 5, 5, 0], six, :repeated(2))
   expect_result([3, 3, 6], six, :out_of_range(2))
-  expect_result([-1], six, :out_of_range(0))
+  expect_result([-7], six, :out_of_range(0))
   expect_result([0, 1, 2, 1], [0, 1, 2], :repeated(3))
   expect_result([0], [], :out_of_range(0))
   expect_result([u8(72), 200], plain.identity(128), :out_of_range(1))
@@ -103,6 +103,60 @@ test "the table may have more rows than the index type can count" {
   var arranged = [255, 0, 128] + plain.identity(1000)[3..]
   (arranged[128], arranged[255]) = (2, 1)
   expect_result([u8(255), 0, 128], arranged, none)
+}
+
+test "a negative pick counts from the end" {
+  expect_letters([-1], "fbcdea", 1)
+  expect_letters([-1, -2], "fecdba", 2)
+  expect_letters([-6], "abcdef", 0)
+  expect_letters([-5, -6], "bacdef", 1)
+  expect_letters([-1, -2, -3], "cba", 1)
+}
+
+test "a list may mix negative picks with others, in any signed type" {
+  for (picks, arranged, swap_count) in [
+    ([2, 0, -1].list(), "cafdeb", 3),
+    ([-2, 1].list(), "ebcdaf", 1),
+  ] {
+    expect_letters(picks.map(i8), arranged, swap_count)
+    expect_letters(picks.map(i16), arranged, swap_count)
+    expect_letters(picks.map(i32), arranged, swap_count)
+    expect_letters(picks, arranged, swap_count)
+  }
+}
+
+test "the same picks follow the end of a table that grows" {
+  last = each(999, 1000)
+  expect_result([i32(-1), 0], [last, 0] + plain.identity(last)[2..] + [1], none)
+}
+
+test "bad negative picks are refused with nothing changed" {
+  six = plain.identity(6)
+  expect_result([0, -1, 6], six, :out_of_range(2))
+  expect_result([-1, -1, Int.min_value()], six, :out_of_range(2))
+  expect_result([-1], [], :out_of_range(0))
+  expect_result([-2, 1, -2], six, :repeated(2))
+}
+
+test "a row that's picked from both ends is a repeat" {
+  six = plain.identity(6)
+  expect_result([5, -1], six, :repeated(1))
+  expect_result([-6, 3, 0], six, :repeated(2))
+  expect_result([i8(-100), 100], plain.identity(200), :repeated(1))
+}
+
+test "an unsigned pick never counts from the end, and neither does an order's index" {
+  six = plain.identity(6)
+  expect_result([u8(255)], six, :out_of_range(0))
+  expect_result([u16.max_value()], six, :out_of_range(0))
+  expect_result([u32.max_value()], six, :out_of_range(0))
+  expect_result([u64.max_value()], six, :out_of_range(0))
+
+  var order = [0, 1, -1], ids = [0, 1, 2]
+  expect reorder.check(edit order) fails :out_of_range(2)
+  expect reorder.apply(edit order, edit ids) fails :out_of_range(2)
+  expect Swaps.of(order) fails :out_of_range(2)
+  expect order == [0, 1, -1] and ids == [0, 1, 2]
 }
 
 test "every short list of picks gets the plain result" {

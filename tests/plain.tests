@@ -4,15 +4,24 @@
 import random
 import reorder { Refusal }
 
-pub fn refusal(order: [Int]) -> Refusal? { picks_refusal(order, order.size) }
+pub fn refusal(order: [Int]) -> Refusal? { rows_refusal(order, order.size) }
 
 pub fn picks_refusal(picks: [Int], rows: Size) -> Refusal? {
-  for at, index in picks {
+  rows_refusal(own_numbers(picks, rows), rows)
+}
+
+// The picks as they'd be written without counting from the end.
+pub fn own_numbers(picks: [Int], rows: Size) -> List<Int> {
+  picks.map(pick => if pick < 0 { rows + pick } else { pick })
+}
+
+fn rows_refusal(numbers: [Int], rows: Size) -> Refusal? {
+  for at, index in numbers {
     if index < 0 or index >= rows { return :out_of_range(at) }
   }
 
   var seen = Set<Int>()
-  for at, index in picks {
+  for at, index in numbers {
     if not seen.add(index) { return :repeated(at) }
   }
 
@@ -22,7 +31,8 @@ pub fn picks_refusal(picks: [Int], rows: Size) -> Refusal? {
 pub fn applied<T: Copy>(order: [Int], items: [T]) -> List<T> { order.map(from => items[from]) }
 
 // The whole order that does what these picks do.
-pub fn padded(picks: [Int], rows: Size) -> List<Int> {
+pub fn padded(given: [Int], rows: Size) -> List<Int> {
+  picks = own_numbers(given, rows)
   picked = Set.of(picks)
   var order = picks + identity(rows)[picks.size..]
   for row in 0..picks.size {
@@ -91,13 +101,17 @@ pub fn shaped(shape: Shape, size: Size) -> List<Int> {
 }
 
 // Every list of this size whose entries are from -1 to the size, so one too far at each end.
-pub fn all_lists(size: Size) -> List<List<Int>> { all_pick_lists(size, size) }
+pub fn all_lists(size: Size) -> List<List<Int>> { all_lists_of(size, -1, size) }
 
-// The same, with entries from -1 to the count of rows.
+// The same for picks, whose range begins at minus the count of rows.
 pub fn all_pick_lists(size: Size, rows: Size) -> List<List<Int>> {
+  all_lists_of(size, -rows - 1, rows)
+}
+
+fn all_lists_of(size: Size, least: Int, most: Int) -> List<List<Int>> {
   var lists: List<List<Int>> = [[]]
   for _ in 0..size {
-    lists = lists.flat_map(list => List.filled_by(rows + 2, n => list + [n - 1]))
+    lists = lists.flat_map(list => List.filled_by(most - least + 1, n => list + [least + n]))
   }
 
   lists

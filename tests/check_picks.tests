@@ -40,7 +40,7 @@ test "every short list of picks gets the plain verdict" {
 }
 
 test "any bytes get the plain verdict as picks" (unsigned: List<u8>, signed: List<i8>) {
-  rows = each(127, 128, 129, 256, 1000)
+  rows = each(64, 65, 127, 128, 129, 256, 1000)
   expect verdict(unsigned, rows) == plain.picks_refusal(unsigned.map(Int), rows)
   expect verdict(signed, rows) == plain.picks_refusal(signed.map(Int), rows)
 }
@@ -51,6 +51,8 @@ test "the earliest of several repeats is found, wherever their rows lie" (seed: 
   for _ in 0..5 {
     expect verdict(picks.map(u16), rows) == plain.picks_refusal(picks, rows)
     expect verdict(picks.map(u16), 40_000) == plain.picks_refusal(picks, rows)
+    mixed = plain.with_mixed_signs(picks, rows)
+    expect verdict(mixed.map(i16), rows) == plain.picks_refusal(picks, rows)
     picks[rng.below(picks.size)] = picks[rng.below(picks.size)]
   }
 }
@@ -62,5 +64,7 @@ test "a few picks are checked at once, however many rows there are" {
   expect verdict(spread + [rows - 1], rows) is none
   expect verdict(spread + [spread[7]], rows) == :repeated(100)
   expect verdict([u32.max_value(), 0, 1 << 31], rows) is none
+  expect verdict(spread + [-1, 1 - rows], rows) is none
+  expect verdict(spread + [spread[7] - rows], rows) == :repeated(100)
   expect verdict(List<u8>(), rows) is none
 }

@@ -53,6 +53,40 @@ test "nor for few or many picks from two million rows, even if the last one repe
   expect most_bytes(picks, rows, :repeated(size - 1)) == 0
 }
 
+test "negative picks take none either, even when they need every bit of their type" {
+  size = each(1, 50, 32_768)
+  for rows in [64, 65, 128] {
+    expect most_bytes(plain.signed_picks(size, rows, 128, 1).map(i8), rows) == 0
+  }
+
+  for rows in [16_384, 16_385, 32_768] {
+    expect most_bytes(plain.signed_picks(size, rows, 32_768, 1).map(i16), rows) == 0
+  }
+}
+
+test "nor to refuse them, even if there are more than the stack has marks for" {
+  expect most_bytes([i8(-128), 127, -1], 128, :repeated(2)) == 0
+  expect most_bytes(List.filled(40_000, i16(-32_768)), 32_768, :repeated(1)) == 0
+}
+
+test "nor for many from two million rows" {
+  set_time_limit(120s)
+  (size, rows) = (1_000_000, 2_000_000)
+  var picks = plain.signed_picks(size, rows, rows, 1).map(i32)
+  expect most_bytes(picks, rows) == 0
+  picks[size - 1] = i32(if picks[0] < 0 { picks[0] + rows } else { picks[0] - rows })
+  expect most_bytes(picks, rows, :repeated(size - 1)) == 0
+}
+
+// The last case is the open question in NOTES.md.
+test "on 2^31 rows, i32 picks only need the heap if they're many, and need every bit" {
+  var picks = List.filled_by(32_769, at => i32(-1 - at))
+  expect bytes_of(none, () => reorder.check_picks(edit picks, 1 << 31)) == 0
+  picks[0] = i32.min_value()
+  expect bytes_of(none, () => reorder.check_picks(edit picks[..32_768], 1 << 31)) == 0
+  expect bytes_of(none, () => reorder.check_picks(edit picks, 1 << 31)) == 32_768 / 8 + 8
+}
+
 test "without a spare bit, a call takes one bit for each pick, in whole words" {
   expect most_bytes([u8(255), 0, 128], 1000) == 8
   expect most_bytes(plain.shuffled_picks(6400, 65_536, 1).map(u16), 65_536) == 6400 / 8

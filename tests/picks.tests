@@ -51,6 +51,14 @@ fn expect_as_swaps<I: IndexWord>(picks: [I], arranged: [Int], refusal: Refusal?)
   expect refusal is none
   expect swaps.size == rows and swaps.steps.size == rows - plain.cycle_count(arranged)
 
+  var by_hand = plain.identity(rows)
+  for step in swaps.steps {
+    (a, b) = swaps.positions_of(step)
+    by_hand.swap(a, b)
+  }
+
+  expect by_hand == arranged
+
   var alone = plain.identity(rows), ids = copy alone, names = ids.map(id => "row {id}")
   swaps.apply(edit alone)
   swaps.apply_all((edit arrays) => arrays.move_two(edit ids, edit names))
@@ -193,10 +201,36 @@ test "16-bit picks work with a spare bit or without" {
   expect_plain_result(plain.shuffled_picks(rows - 100, rows, 1), rows, u16)
 }
 
+test "every signed type can count from the end" (seed: Int, size: u8) {
+  rows = each(64, 65, 128, 129, 200, 1000)
+  picks = plain.signed_picks(Int(size) + 1, rows, 128, seed)
+  expect_plain_result(picks, rows, i8)
+  expect_plain_result(picks, rows, i16)
+  expect_plain_result(picks, rows, i32)
+  expect_plain_result(picks, rows, n => n)
+}
+
+test "negative picks reach rows, and fill a front, that their type can't count" {
+  expect_result([i8(-1)], [999] + plain.identity(999)[1..] + [0], none)
+  expect_plain_result(plain.signed_picks(256, 1000, 128, 1), 1000, i8)
+}
+
+test "16-bit negative picks work wherever their marks go" {
+  (size, rows) = (each(32_768, 32_769, 65_536), each(16_384, 32_768, 70_000))
+  expect_plain_result(plain.signed_picks(size, rows, 32_768, 1), rows, i16)
+}
+
+test "negative picks give the same steps as their rows' own numbers" (seed: Int, size: u8) {
+  picks = plain.shuffled_picks(size % 129, 128, seed)
+  expect Swaps.of_picks(plain.with_mixed_signs(picks, 128).map(i8), 128).steps
+    == Swaps.of_picks(picks.map(i8), 128).steps
+}
+
 test "picks of any shape work, from a few rows to all of them" {
   picks = copy plain.shaped(each(plain.Shape.all), 2000)[..each(20, 128, 129, 1000, 1999, 2000)]
   expect_plain_result(picks, 2000, u32)
   expect_plain_result(picks.sorted(), 2000, u32)
+  expect_plain_result(plain.with_mixed_signs(picks, 2000), 2000, i32)
 }
 
 test "one array of the wrong size is refused, even if it's as long as the picks" {
@@ -211,7 +245,7 @@ test "one array of the wrong size is refused, even if it's as long as the picks"
 }
 
 test "a closure's wrong size is refused ahead of a bad pick, unless the picks are split first" {
-  lists: List<List<Int>> = [[4, 1], [], [9]]
+  lists: List<List<Int>> = [[4, 1], [-2, 1], [], [9]]
   (call, picks) = (each(pick_calls()), each(lists))
   var names = copy letters, ids = plain.identity(5)
   refusal = call.refusal(
@@ -241,6 +275,7 @@ const far_picks: [u32] = [4_000_000_000, 0]
 test "constant picks can be split, at once however many rows there are" {
   swaps = Swaps.of_picks(far_picks, 1 << 56)
   expect swaps.size == 1 << 56 and swaps.steps.size == 2
+  expect Swaps.of_picks([i8(-1)], 1 << 56).positions_of((0, -1)) == (0, (1 << 56) - 1)
 }
 
 unique type Ticket { number: Int }

@@ -75,6 +75,21 @@ pub fn shuffled_picks(size: Size, rows: Size, seed: Int) -> List<Int> {
   copy shuffled(rows, seed)[..size]
 }
 
+// The same rows, with about half of them counted from the end. Where just one of a row's two
+// numbers is from -limit to limit - 1, it gets that one.
+pub fn with_mixed_signs(picks: [Int], rows: Size, limit: Int = 1 << 56) -> List<Int> {
+  var rng = random.new(rows)
+  picks.map(row => {
+    if row >= limit or row - rows >= -limit and rng.below(2) == 0 { row - rows } else { row }
+  })
+}
+
+// Different rows in any order, from those that the numbers from -limit to limit - 1 can name.
+pub fn signed_picks(size: Size, rows: Size, limit: Int, seed: Int) -> List<Int> {
+  in_reach = shuffled(rows, seed).filter(row => row < limit or row >= rows - limit)
+  with_mixed_signs(in_reach.first_items(size), rows, limit)
+}
+
 // Orders whose cycles are long or short, and whose links are near, far or both.
 pub type Shape =
   | shuffled

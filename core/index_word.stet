@@ -69,8 +69,8 @@ pub trait IndexWord: Plain {
   internal row(self, rows: Size) -> Int {
     claim result == row_of(self, rows)
 
-    value = Int.wrap(@bits())
-    if Self.is_signed and value < 0 { rows + value } else { Int(@bits()) }
+    value = if Self.is_signed { Int.wrap(@bits()) } else { Int(@bits()) }
+    if value < 0 { rows + value } else { value }
   }
 }
 

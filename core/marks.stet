@@ -61,7 +61,7 @@ pub fn Marks.check_other<I: IndexWord>(take self, edit order: [I], other: [I]) f
   claim every at in 0..order.size { identical(order[at], @entry(old order, at)) }
 
   spec given_marks = self
-  check_range(other) catch refusal {
+  check_range(other, other.size) catch refusal {
     @clear(edit order)
     fail refusal
   }
@@ -88,7 +88,7 @@ pub fn Marks.clear<I: IndexWord>(take self, edit order: [I]) {
   if self is :in_place { unmark_all(edit order) }
 }
 
-// Marks for picks that are in range and not negative, with none set yet.
+// Marks for a list that has passed `check_range`, with none set yet.
 pub fn Marks.blank<I: IndexWord>(order: [I], rows: Size) -> Marks {
   proved require is_in_range(order, rows)
   claim result.hides(order, order) and result.has_none(order)
@@ -142,12 +142,10 @@ fn has_spare_bit<I: IndexWord>(order: [I]) -> Bool { u64(order.size) <= I.top_bi
 fn index_in<I: IndexWord>(entry: I) -> Int { Int(entry.unmarked().bits()) }
 
 // This has to pass before any bit is borrowed, or a bad index's top bit would be taken for a mark.
-fn check_range<I: IndexWord>(order: [I]) fails Refusal {
-  claim succeeds == is_in_range(order, order.size)
+pub fn check_range<I: IndexWord>(order: [I], rows: Size) fails Refusal {
+  claim succeeds == is_in_range(order, rows)
 
-  if order.find_where(entry => entry.bits() >= u64(order.size)) is some(at) {
-    fail :out_of_range(at)
-  }
+  if order.find_where(entry => entry.bits() >= u64(rows)) is some(at) { fail :out_of_range(at) }
 }
 
 fn mark_in_place<I: IndexWord>(edit order: [I]) fails Refusal {
@@ -159,7 +157,7 @@ fn mark_in_place<I: IndexWord>(edit order: [I]) fails Refusal {
     every entry in order { entry.is_marked() }
   }
 
-  check_range(order)
+  check_range(order, order.size)
   grouped = order.size - order.size % group_size
   for number in 0..order.size / group_size {
     at = number * group_size
@@ -207,7 +205,7 @@ pub fn mark_aside<I: IndexWord>(order: [I]) -> BitSet fails Refusal {
     every at in 0..order.size { result.has(at) }
   }
 
-  check_range(order)
+  check_range(order, order.size)
   var marks = room_for(order.size)
   for at, entry in order {
     invariant is_distinct_up_to(order, at)

@@ -6,7 +6,7 @@
 // windows, so a few picks take a few passes, however many rows there are.
 
 import ./index_word { IndexWord, row_of }
-import ./marks { Marks }
+import ./marks { Marks, check_range, is_in_range }
 import ./padding { are_different }
 import ./pick_marks { PickMarks }
 import ./refusal { Refusal }
@@ -29,15 +29,18 @@ pub type Signs = none_negative | some_negative
 // Fails if a pick is out of range. This has to pass before any bit is borrowed.
 pub fn check_rows<I: IndexWord>(picks: [I], rows: Size) -> Signs fails Refusal {
   claim succeeds == are_rows(rows_of(picks, rows), rows)
-  claim if succeeds { (result is :none_negative) == marks.is_in_range(picks, rows) }
+  claim if succeeds { (result is :none_negative) == is_in_range(picks, rows) }
 
-  first = picks.find_where(pick => pick.bits() >= u64(rows)) else return :none_negative
-  if not I.is_signed { fail :out_of_range(first) }
-  for at in first..picks.size {
-    if not (-rows <= Int.wrap(picks[at].bits()) < rows) { fail :out_of_range(at) }
+  check_range(picks, rows) catch refusal {
+    if not I.is_signed { fail refusal }
+    for at, pick in picks {
+      if not (-rows <= Int.wrap(pick.bits()) < rows) { fail :out_of_range(at) }
+    }
+
+    return :some_negative
   }
 
-  :some_negative
+  :none_negative
 }
 
 fn check_repeats<I: IndexWord, M: PickMarks<I>>(take marks: M, edit picks: [I], rows: Size)

@@ -29,21 +29,23 @@ pub type Swaps<I: IndexWord> {
 
 // The steps as plain numbers.
 pub spec fn positions<I: IndexWord>(steps: [(I, I)], rows: Int) -> [(Int, Int)] {
-  steps.map(((a, b)) => (row_of(a, 2 * I.top_bit), row_of(b, rows)))
+  steps.map(((a, b)) => (Int.wrap(a.unsigned()), row_of(b, rows)))
 }
 
 // The two positions that one of the steps trades.
 pub inline fn Swaps.positions_of(self, step: (I, I)) -> (Int, Int) {
   claim [result] == positions([step], @size)
 
-  (Int(step.0.unsigned()), step.1.row(@size))
+  (Int.wrap(step.0.unsigned()), step.1.row(@size))
 }
 
 // The step for a position in the front and a picked row. A row that's too large for I was picked by
 // a negative number, and is kept as that. The front can't have more positions than I has values, so
 // those fit if the sign bit is used too.
 inline fn step_for<I: IndexWord>(front: Int, row: Int, rows: Size) -> (I, I) {
-  pick = if I.is_signed and row >= I.top_bit { row - rows } else { row }
+  // Asking about the table first keeps an order's steps from paying for this.
+  is_far = I.is_signed and u64(rows) > I.top_bit and row >= I.top_bit
+  pick = if is_far { row - rows } else { row }
   (I.from_bits(u64.wrap(front)), I.from_bits(u64.wrap(pick)))
 }
 

@@ -2,7 +2,7 @@
 // milliseconds for the whole call. The arguments are the numbers of rows to try.
 
 import random
-import reorder { Mover, Swaps }
+import reorder { IndexWord, Mover, Swaps }
 
 // A short call is repeated until it has handled this many rows.
 const rows_per_round = 2_000_000
@@ -95,7 +95,7 @@ fn time_calls(shape: Shape, size: Size) -> Text {
   line
 }
 
-fn time_picks(title: Str, given: [u32], size: Size) -> Text {
+fn time_picks<I: IndexWord>(title: Str, given: [I], size: Size) -> Text {
   var picks = copy given, rows = Table(size)
   var swaps = Swaps.of_picks(picks, size), line = title.pad_end(20)
 
@@ -116,7 +116,7 @@ fn time_picks(title: Str, given: [u32], size: Size) -> Text {
   line
 }
 
-// Tries 100 picks, 1,000 and so on, and then a filter that keeps half of the rows.
+// Tries 100 picks, 1,000 and so on, from each end, and then a filter that keeps half of the rows.
 fn print_pick_times(size: Size) {
   calls = ["check", "apply", "undo", "split", "replay"]
   Console.print("picks".pad_end(20) + calls.map(cell).join(""))
@@ -124,6 +124,7 @@ fn print_pick_times(size: Size) {
   var count = 100
   while count <= size {
     Console.print(time_picks("{count} shuffled", order[..count], size))
+    Console.print(time_picks("{count} negative", order[..count].map(row => Int(row) - size), size))
     count *= 10
   }
 

@@ -1,7 +1,7 @@
 // Runs every call on picks from ten million rows, and compares a few picks' time with an order's.
 
 import random
-import reorder { Swaps }
+import reorder { IndexWord, Swaps }
 
 const rows = 10_000_000
 
@@ -9,10 +9,11 @@ fn confirm(holds: Bool, what: Str) {
   if not holds { panic("wrong after {what}") }
 }
 
-fn run_calls(given: [u32], identity: [u32]) {
+// `given` may write the rows in `front` as negative picks.
+fn run_calls<I: IndexWord + Equal>(given: [I], front: [u32], identity: [u32]) {
   var picks = copy given, ids = copy identity
   reorder.apply_picks(edit picks, rows, edit ids)
-  confirm(picks == given and ids[..given.size] == given, "applying {given.size} picks")
+  confirm(picks == given and ids[..given.size] == front, "applying {given.size} picks")
 
   arranged = copy ids
   reorder.undo_picks(edit picks, rows, edit ids)
@@ -23,6 +24,11 @@ fn run_calls(given: [u32], identity: [u32]) {
   confirm(ids == arranged, "applying the swaps of {given.size} picks")
   swaps.undo(edit ids)
   confirm(ids == identity, "undoing the swaps of {given.size} picks")
+}
+
+// Counts every other pick from the end.
+fn with_mixed_signs(picks: [u32]) -> List<i32> {
+  List.filled_by(picks.size, at => i32(Int(picks[at]) - at % 2 * rows))
 }
 
 // The best of three runs, so that a pause of the machine's doesn't count.
@@ -37,23 +43,39 @@ fn best_time<E>(call: fn() fails E) -> Duration fails E {
   best
 }
 
+fn time_calls<I: IndexWord>(given: [I], edit ids: [u32]) -> Duration {
+  var picks = copy given
+  best_time(() => {
+    reorder.check_picks(edit picks, rows)
+    reorder.apply_picks(edit picks, rows, edit ids)
+    reorder.undo_picks(edit picks, rows, edit ids)
+    Swaps.of_picks(picks, rows).apply(edit ids)
+  })
+}
+
 fn main() {
   identity = List.filled_by(rows, at => u32(at))
   var order = copy identity, rng = random.new(1)
   rng.shuffle(edit order)
 
   // The check takes the most passes when the count of picks is near the square root of the rows.
-  for count in [100, 3000, rows / 2] { run_calls(order[..count], identity) }
-  run_calls(identity[1..], identity)  // This is one chain through every row.
+  for count in [100, 3000, rows / 2] {
+    run_calls(order[..count], order[..count], identity)
+    run_calls(with_mixed_signs(order[..count]), order[..count], identity)
+  }
 
-  var ids = copy identity, few = copy order[..100]
+  // This is one chain through every row.
+  run_calls(identity[1..], identity[1..], identity)
+
+  // This counts every row from the end.
+  run_calls(List.filled_by(rows, at => -1 - at), identity.reversed(), identity)
+
+  var ids = copy identity
   whole = best_time(() => reorder.apply(edit order, edit ids))
-  picking = best_time(() => {
-    reorder.check_picks(edit few, rows)
-    reorder.apply_picks(edit few, rows, edit ids)
-    reorder.undo_picks(edit few, rows, edit ids)
-    Swaps.of_picks(few, rows).apply(edit ids)
-  })
-
-  if picking * 100 >= whole { panic("100 picks took {picking}, and a whole order {whole}") }
+  for picking in [
+    time_calls(order[..100], edit ids),
+    time_calls(with_mixed_signs(order[..100]), edit ids),
+  ] {
+    if picking * 100 >= whole { panic("100 picks took {picking}, and a whole order {whole}") }
+  }
 }

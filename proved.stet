@@ -4,15 +4,17 @@
 
 import ./core/cycles { Direction, reversal_goes_backward }
 import ./core/fewest { direct_swaps_are_fewest }
+import ./core/index_word { row_of }
 import ./core/marks { indices, is_order, names_every_position }
 import ./core/padding { head, is_picked, links_keep_heads, origin, padded, padding_is_order }
 import ./core/permute { is_gathered, items_land, picked_items_land }
-import ./core/picks { are_picks, front_fits, rows_of }
+import ./core/picks { are_picks, are_rows, front_fits, rows_of }
+import ./core/signed_marks { SignedMarks }
 import ./core/swap_lists { is_swapped, is_within, same_swaps_same_start, source, swaps_chain }
 import ./core/swaps { positions }
 import ./reorder { IndexWord, Mover, Swaps }
 
-// What `check` calls an index is the entry's own value, and a negative one is never in range.
+// What `check` calls an index is the entry's own value, and a negative one is in no order's range.
 pub proof fn bits_are_values(a: u8, b: u16, c: u32, d: u64, e: i8, f: i16, g: i32, h: Int) {
   claim a.bits() == a and b.bits() == b and c.bits() == c and d.bits() == d
   claim keeps(e, e.bits()) and keeps(f, f.bits()) and keeps(g, g.bits()) and keeps(h, h.bits())
@@ -20,6 +22,28 @@ pub proof fn bits_are_values(a: u8, b: u16, c: u32, d: u64, e: i8, f: i16, g: i3
 
 spec fn keeps(value: Int, bits: Int) -> Bool {
   if value >= 0 { bits == value } else { bits >= 1 << 63 }
+}
+
+// A negative pick counts from the end, and any other is its row's own number, however large it is.
+pub proof fn picks_name_rows(
+  rows: Size,
+  a: u8,
+  b: u16,
+  c: u32,
+  d: u64,
+  e: i8,
+  f: i16,
+  g: i32,
+  h: Int,
+) {
+  claim row_of(a, rows) == a and row_of(b, rows) == b
+  claim row_of(c, rows) == c and row_of(d, rows) == d
+  claim row_of(e, rows) == own_number(e, rows) and row_of(f, rows) == own_number(f, rows)
+  claim row_of(g, rows) == own_number(g, rows) and row_of(h, rows) == own_number(h, rows)
+}
+
+spec fn own_number(pick: Int, rows: Int) -> Int {
+  if pick < 0 { rows + pick } else { pick }
 }
 
 // A list has a spare bit unless its last index needs the type's highest one.
@@ -42,7 +66,7 @@ pub fn use_every_index_type(rows: Size, other: [(Int, Int)]) {
 }
 
 fn use_every_call<I: IndexWord>(take order: List<I>, rows: Size, other: [(Int, Int)]) {
-  var items = List<Text>()
+  var items = List<Text>(), twin = List<Text>(), own = List<u64>()
   reorder.check(edit order)
   reorder.apply(edit order, edit items)
   reorder.undo(edit order, edit items)
@@ -61,6 +85,9 @@ fn use_every_call<I: IndexWord>(take order: List<I>, rows: Size, other: [(Int, I
   pick_as_swaps(order, rows, edit items)
   undo_picks_as_swaps(order, rows, edit items)
   _ = count_pick_steps(order, rows, other)
+  pick_both_ways(edit order, edit own, rows, edit items, edit twin)
+  _ = count_steps_both_ways(order, own, rows)
+  _ = choose_signed_marks(order, rows)
 }
 
 // Undoing an order puts every item back, and so does applying its inverse.
@@ -246,6 +273,56 @@ fn count_pick_steps<I: IndexWord>(picks: [I], rows: Size, other: [(Int, Int)]) -
   }
 
   split.steps.size
+}
+
+// Each of `own` is the own number of the row that a pick names.
+spec fn are_own_numbers<I: IndexWord>(own: [u64], picks: [I], rows: Int) -> Bool {
+  own.size == picks.size and every at, pick in picks { own[at] == row_of(pick, rows) }
+}
+
+// Negative picks arrange a table just as their rows' own numbers do.
+fn pick_both_ways<I: IndexWord>(
+  edit picks: [I],
+  edit own: [u64],
+  rows: Size,
+  edit items: [Text],
+  edit twin: [Text],
+) {
+  claim if are_own_numbers(old own, old picks, rows) and old items == old twin { items == twin }
+
+  proof if are_own_numbers(own, picks, rows) { prove rows_of(own, rows) == rows_of(picks, rows) }
+  reorder.apply_picks(edit picks, rows, edit items) catch _ {}
+  reorder.apply_picks(edit own, rows, edit twin) catch _ {}
+}
+
+// And they take just as many swaps.
+fn count_steps_both_ways<I: IndexWord>(picks: [I], own: [u64], rows: Size) -> (Size, Size) {
+  spec are_same = rows <= 1 << 48 and are_own_numbers(own, picks, rows)
+
+  claim if succeeds and are_same { result.0 == result.1 }
+
+  (first, second) = (Swaps.of_picks(picks, rows), Swaps.of_picks(own, rows))
+  spec order = padded(rows_of(picks, rows), rows)
+  proof if are_same {
+    prove rows_of(own, rows) == rows_of(picks, rows)
+    direct_swaps_are_fewest(positions(first.steps, rows), positions(second.steps, rows), order)
+    direct_swaps_are_fewest(positions(second.steps, rows), positions(first.steps, rows), order)
+  }
+
+  (first.steps.size, second.steps.size)
+}
+
+// Where an order of this many rows has a spare bit, negative picks keep their marks off the heap,
+// unless they're over 32,768 i32s from over 2^30 rows.
+fn choose_signed_marks<I: IndexWord>(picks: [I], rows: Size) -> SignedMarks {
+  claim if I.is_signed
+      and are_rows(rows_of(picks, rows), rows)
+      and rows <= I.top_bit
+      and result is :on_heap(_) {
+    I.top_bit == 1 << 31 and rows > 1 << 30 and picks.size > 32_768
+  }
+
+  SignedMarks.blank(picks, rows)
 }
 
 // The four calls that move several arrays.

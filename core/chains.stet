@@ -48,11 +48,13 @@ pub fn PickWalk.new<I: IndexWord, M: PickMarks<I>>(
     and has_picks(marks, picks, given, rows)
   proved require every at in 0..picks.size { marks.has(picks, at) == given.has(at) }
   claim result.is_under_way(marks, picks, given, rows, direction) and result.trail.swaps.is_empty()
+  claim marks.hides(picks, (old marks).entries(old picks))
 
   if direction == :backward {
     for at in 0..picks.size {
       invariant has_picks(marks, picks, given, rows)
         and every done in 0..at { marks.has(picks, done) }
+      invariant marks.hides(picks, (old marks).entries(old picks))
 
       _ = marks.add(edit picks, at)
     }
@@ -87,6 +89,7 @@ pub fn PickWalk.fill<I: IndexWord, M: PickMarks<I>>(
   proved require @is_under_way(marks, picks, @trail.picks, @trail.rows, @direction())
   claim @is_under_way(marks, picks, given, rows, direction)
     and @trail.swaps == before + batch.swaps()
+  claim marks.hides(picks, (old marks).entries(old picks))
   claim result == not batch.is_empty()
   claim if not result {
     moves_by(@trail.swaps, padded(given, rows), direction) and marks.has_none(picks)
@@ -96,6 +99,7 @@ pub fn PickWalk.fill<I: IndexWord, M: PickMarks<I>>(
   while not batch.is_full() {
     invariant @is_under_way(marks, picks, given, rows, direction)
       and @trail.swaps == before + batch.swaps()
+    invariant marks.hides(picks, (old marks).entries(old picks))
 
     if @start == picks.size {
       if @pass != :chains {
@@ -133,6 +137,7 @@ inline fn PickWalk.fetch<I: IndexWord, M: PickMarks<I>>(
   proved require @pass == :chains and @start < picks.size
   claim @is_under_way(marks, picks, (old self).trail.picks, (old self).trail.rows, :forward)
   claim @trail.extends((old self).trail, batch.swaps(), (old batch).swaps())
+  claim marks.hides(picks, (old marks).entries(old picks))
 
   proof pick_trail.chain_goes_on(@trail, @start, @at)
   if marks.is_set(picks, @at) { return @next_start() }
@@ -159,6 +164,7 @@ inline fn PickWalk.visit<I: IndexWord, M: PickMarks<I>>(
     (old self).direction(),
   )
   claim @trail.extends((old self).trail, batch.swaps(), (old batch).swaps())
+  claim marks.hides(picks, (old marks).entries(old picks))
 
   // The two passes share this step, but it keeps a different rule in each.
   proof if @pass == :cycles {

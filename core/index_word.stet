@@ -20,6 +20,13 @@ pub trait IndexWord: Plain {
     claim every value: Self {
       if bits < value.bits() < 1 << 56 { result.bits() == bits }
     }
+    // A signed type holds just the numbers from -top_bit to top_bit - 1, and every one of those.
+    claim every value: Self {
+      if Self.is_signed {
+        value.bits() < Self.top_bit or value.bits() >= (1 << 64) - Self.top_bit
+      }
+    }
+    claim if Self.is_signed and bits < 2 * Self.top_bit { row_of(result, 2 * Self.top_bit) == bits }
 
   // These three use the top bit as a mark. Their claims are proved for each type below, and are all
   // that other proofs know about bits.

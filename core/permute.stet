@@ -8,7 +8,7 @@ import ./marks { Marks, indices, is_order }
 import ./mover { Mover }
 import ./padding { is_picked, padded }
 import ./pick_marks { PickMarks }
-import ./picks { check_rows, front_fits, mark_picked, rows_of }
+import ./picks { check_rows, front_fits, is_ready, mark_picked, rows_of }
 import ./refusal { Refusal }
 import ./signed_marks { SignedMarks }
 import ./swap_lists { is_swapped, reversal_is_inverse }
@@ -81,6 +81,9 @@ fn move_picked<I: IndexWord, M: PickMarks<I>>(
   edit mover: Mover,
   each_array: fn(edit Mover),
 ) fails Refusal {
+  proved require is_ready(marks, picks, rows) and mover.earlier.is_empty()
+  claim identical(picks, old picks)
+
   given: ProofOnly<List<Int>> = proof_only(rows_of(picks, rows))
   mark_picked(edit marks, edit picks, rows)
   proof front_fits(old picks, rows)
@@ -88,6 +91,7 @@ fn move_picked<I: IndexWord, M: PickMarks<I>>(
   while walk.fill(edit mover.batch, edit marks, edit picks) {
     invariant walk.is_under_way(marks, picks, given, rows, direction)
       and mover.earlier == walk.trail.swaps
+    invariant marks.hides(picks, old picks)
 
     mover.flush(each_array)
   }

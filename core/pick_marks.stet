@@ -78,6 +78,11 @@ pub spec fn PickMarks.hides(self, picks: [I], given: [I]) -> Bool {
   picks.size == given.size and every at in 0..picks.size { identical(@entry(picks, at), given[at]) }
 }
 
+// The list with no marks in it.
+pub spec fn PickMarks.entries(self, picks: [I]) -> [I] {
+  range_list(0, picks.size).map(at => @entry(picks, at))
+}
+
 pub spec fn PickMarks.has_none(self, picks: [I]) -> Bool {
   every at in 0..picks.size { not @has(picks, at) }
 }

@@ -45,6 +45,8 @@ pub fn check_rows<I: IndexWord>(picks: [I], rows: Size) -> Signs fails Refusal {
 
 fn check_repeats<I: IndexWord, M: PickMarks<I>>(take marks: M, edit picks: [I], rows: Size)
     fails Refusal {
+  proved require is_ready(marks, picks, rows)
+
   mark_picked(edit marks, edit picks, rows)
   marks.remove_all(edit picks)
 }
@@ -56,8 +58,7 @@ pub fn mark_picked<I: IndexWord, M: PickMarks<I>>(edit marks: M, edit picks: [I]
     fails Refusal {
   spec named = rows_of(old picks, rows)
 
-  proved require are_rows(rows_of(picks, rows), rows)
-  proved require marks.hides(picks, picks) and marks.has_none(picks)
+  proved require is_ready(marks, picks, rows)
   claim succeeds == are_picks(old picks, rows)
   claim if fails { identical(picks, old picks) }
   claim if succeeds {
@@ -139,8 +140,13 @@ pub spec fn are_picks<I: IndexWord>(picks: [I], rows: Int) -> Bool {
   are_different(rows_of(picks, rows), rows)
 }
 
-spec fn are_rows(named: [Int], rows: Int) -> Bool {
+pub spec fn are_rows(named: [Int], rows: Int) -> Bool {
   every row in named { 0 <= row < rows }
+}
+
+// The picks are in range, and no mark is set yet.
+pub spec fn is_ready<I: IndexWord, M: PickMarks<I>>(marks: M, picks: [I], rows: Int) -> Bool {
+  are_rows(rows_of(picks, rows), rows) and marks.hides(picks, picks) and marks.has_none(picks)
 }
 
 // The marks stand for the rows from `low` on, and are on just those that the first picks name.

@@ -9,7 +9,7 @@ import ./marks { Marks }
 import ./mover { Mover }
 import ./padding { padded }
 import ./pick_marks { PickMarks }
-import ./picks { are_picks, check_rows, front_fits, mark_picked, rows_of }
+import ./picks { are_picks, check_rows, front_fits, is_ready, mark_picked, rows_of }
 import ./refusal { Refusal }
 import ./signed_marks { SignedMarks }
 import ./swap_lists { is_swapped, is_within, reversal_undoes, swaps_chain }
@@ -43,6 +43,9 @@ pub inline fn Swaps.positions_of(self, step: (I, I)) -> (Int, Int) {
 // a negative number, and is kept as that. The front can't have more positions than I has values, so
 // those fit if the sign bit is used too.
 inline fn step_for<I: IndexWord>(front: Int, row: Int, rows: Size) -> (I, I) {
+  claim if 0 <= front < rows and holds_front<I>(front) { result.0.unsigned() == front }
+  claim if 0 <= row < rows and holds_row<I>(row, rows) { row_of(result.1, rows) == row }
+
   // Asking about the table first keeps an order's steps from paying for this.
   is_far = I.is_signed and u64(rows) > I.top_bit and row >= I.top_bit
   pick = if is_far { row - rows } else { row }
@@ -89,10 +92,18 @@ pub fn Swaps.of_picks(picks: [I], rows: Size) -> Swaps<I> fails Refusal {
 
 fn split_picks<I: IndexWord, M: PickMarks<I>>(take marks: M, picks: [I], rows: Size) -> Swaps<I>
     fails Refusal {
+  proved require is_ready(marks, picks, rows)
+  claim succeeds == are_picks(picks, rows)
+  claim if succeeds {
+    result.size == rows
+      and moves_by(positions(result.steps, rows), padded(rows_of(picks, rows), rows), :forward)
+  }
+
   given: ProofOnly<List<Int>> = proof_only(rows_of(picks, rows))
   var lent = copy picks
   mark_picked(edit marks, edit lent, rows)
   proof front_fits(picks, rows)
+  proof steps_fit(picks, rows)
   var walk = PickWalk(edit marks, edit lent, given, rows, :forward)
   var batch = Batch(), steps = List<(I, I)>()
   while walk.fill(edit batch, edit marks, edit lent) {
@@ -184,7 +195,7 @@ pub fn Swaps.undo_all(self, arrays: fn(edit Mover)) fails Refusal {
 
 fn add_steps<I: IndexWord>(edit steps: List<(I, I)>, swaps: [(Int, Int)], rows: Size) {
   proved require every (a, b) in swaps {
-    0 <= a < rows and 0 <= b < rows and positions([step_for<I>(a, b, rows)], rows) == [(a, b)]
+    0 <= a < rows and 0 <= b < rows and holds_front<I>(a) and holds_row<I>(b, rows)
   }
 
   claim positions(steps, rows) == positions(old steps, rows) + swaps
@@ -192,4 +203,35 @@ fn add_steps<I: IndexWord>(edit steps: List<(I, I)>, swaps: [(Int, Int)], rows: 
   done = steps.size
   steps.grow_by(swaps.size, (I.from_bits(0), I.from_bits(0)))
   for k, (a, b) in swaps { steps[done + k] = step_for(a, b, rows) }
+}
+
+// A step can hold this position first.
+spec fn holds_front<I: IndexWord>(at: Int) -> Bool { I.from_bits(u64.wrap(at)).unsigned() == at }
+
+// A step can hold this row second, since a pick can name it.
+spec fn holds_row<I: IndexWord>(row: Int, rows: Int) -> Bool {
+  if I.is_signed {
+    row < I.top_bit or rows - row <= I.top_bit
+  } else {
+    I.from_bits(u64.wrap(row)).bits() == row
+  }
+}
+
+// The picks are different, so one of them, read without its sign, is at least the front's last
+// position. That's why every position there can be stored, even if the table has rows that can't.
+proof fn steps_fit<I: IndexWord>(picks: [I], rows: Size) {
+  require are_picks(picks, rows), picks.size <= rows
+  claim every at in 0..picks.size { holds_front<I>(at) }
+  claim every row in rows_of(picks, rows) { holds_row<I>(row, rows) }
+
+  unsigned = rows_of(picks, 2 * I.top_bit)
+  prove I.from_bits(0).bits() >= 0
+  prove every number in unsigned { number >= 0 }
+  prove every j in 0..picks.size {
+    every i in 0..j { unsigned[i] != unsigned[j] }
+  }
+
+  if picks.size > 0 and every number in unsigned { number < picks.size - 1 } {
+    pigeonhole_in_range(unsigned, number => number, 0, picks.size - 1)
+  }
 }

@@ -290,7 +290,6 @@ fn pick_both_ways<I: IndexWord>(
 ) {
   claim if are_own_numbers(old own, old picks, rows) and old items == old twin { items == twin }
 
-  proof if are_own_numbers(own, picks, rows) { prove rows_of(own, rows) == rows_of(picks, rows) }
   reorder.apply_picks(edit picks, rows, edit items) catch _ {}
   reorder.apply_picks(edit own, rows, edit twin) catch _ {}
 }

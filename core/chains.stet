@@ -54,7 +54,6 @@ pub fn PickWalk.new<I: IndexWord, M: PickMarks<I>>(
     for at in 0..picks.size {
       invariant has_picks(marks, picks, given, rows)
         and every done in 0..at { marks.has(picks, done) }
-      invariant marks.hides(picks, (old marks).entries(old picks))
 
       _ = marks.add(edit picks, at)
     }
@@ -99,7 +98,6 @@ pub fn PickWalk.fill<I: IndexWord, M: PickMarks<I>>(
   while not batch.is_full() {
     invariant @is_under_way(marks, picks, given, rows, direction)
       and @trail.swaps == before + batch.swaps()
-    invariant marks.hides(picks, (old marks).entries(old picks))
 
     if @start == picks.size {
       if @pass != :chains {

@@ -70,11 +70,14 @@ pub fn mark_picked<I: IndexWord, M: PickMarks<I>>(edit marks: M, edit picks: [I]
   given: ProofOnly<List<I>> = proof_only(picks)
   var left = Unchecked { rows, picks: picks.size }
   loop {
-    // Each window begins with no marks, and any earlier repeat is in the rows that are left.
+    // Each window begins with no marks.
     invariant marks.hides(picks, old picks) and marks.has_none(picks)
     invariant marks.is_on_heap() == (old marks).is_on_heap()
-    invariant 0 <= left.picks <= picks.size
+
+    // Only a repeat cuts the picks short.
     invariant left.picks == picks.size or not are_different(named, rows)
+
+    // Any earlier repeat is in the rows that are left.
     invariant repeats_are_below(named, left.picks, left.rows)
 
     low = max(left.rows - picks.size, 0)

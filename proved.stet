@@ -423,8 +423,20 @@ spec fn follows<T: Exact>(rows: [Int], items: [T], given: [T]) -> Bool {
   every at, row in rows { 0 <= row < given.size and identical(items[at], given[row]) }
 }
 
+pub fn use_closures_on_picks(call: Call, rows: Size) {
+  use_closures(call, List<u32>(), rows)
+  use_closures(call, List<i32>(), rows)
+}
+
+fn use_closures<I: IndexWord>(call: Call, take picks: List<I>, rows: Size) {
+  var names = List<Text>(), prices = List<Int>()
+  refuse_picks_first(call, edit picks, rows, edit names, edit prices)
+  place_picked_rows(call, edit picks, rows, edit names, edit prices)
+  refuse_second_pick_call(call, edit picks, rows, edit names, edit prices)
+}
+
 // The same four calls, on picks.
-fn make_pick_call(call: Call, edit picks: [u32], rows: Size, arrays: fn(edit Mover)) {
+fn make_pick_call<I: IndexWord>(call: Call, edit picks: [I], rows: Size, arrays: fn(edit Mover)) {
   match call {
     :apply => reorder.apply_picks_all(edit picks, rows, arrays)
     :undo => reorder.undo_picks_all(edit picks, rows, arrays)
@@ -440,9 +452,9 @@ fn make_pick_call(call: Call, edit picks: [u32], rows: Size, arrays: fn(edit Mov
   }
 }
 
-pub fn refuse_picks_first(
+fn refuse_picks_first<I: IndexWord>(
   call: Call,
-  edit picks: [u32],
+  edit picks: [I],
   rows: Size,
   edit names: [Text],
   edit prices: [Int],
@@ -454,9 +466,9 @@ pub fn refuse_picks_first(
   make_pick_call(call, edit picks, rows, (edit arrays) => arrays.move_two(edit names, edit prices))
 }
 
-pub fn refuse_second_pick_call(
+fn refuse_second_pick_call<I: IndexWord>(
   call: Call,
-  edit picks: [u32],
+  edit picks: [I],
   rows: Size,
   edit names: [Text],
   edit prices: [Int],
@@ -472,9 +484,9 @@ pub fn refuse_second_pick_call(
 }
 
 // Every array ends up in the arrangement that `apply_picks` or `undo_picks` gives one.
-pub fn place_picked_rows(
+fn place_picked_rows<I: IndexWord>(
   call: Call,
-  edit picks: [u32],
+  edit picks: [I],
   rows: Size,
   edit names: [Text],
   edit prices: [Int],

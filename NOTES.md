@@ -1,11 +1,7 @@
 # Notes
 
 ## Open questions about the spec
-- **Is it all right that one kind of list with negative picks takes heap memory, though an order of
-  that many rows wouldn't?** It's more than 32,768 i32 picks from a table of 2^30 + 1 to 2^31 rows,
-  with one that's negative, and one that's below -2^30 or at least 2^30. Those picks need all 32 bits,
-  so none is spare, and their marks are too many for the stack. They get one bit each on the heap,
-  since the other choices are to refuse good picks (rule 1) or to take more than linear time (rule 12).
+None.
 
 ## Rules that must always hold
 1. A list with a repeated or out-of-range index is refused before any array changes, and every other
@@ -27,7 +23,9 @@
    only on the picks.
 10. Rules 1, 3, 7 and 8 hold for picks too, and so do 5 for their swap steps and 6 for their memory.
     For picks, the count of rows sets the range, every array's size and whether there's a spare bit.
-    Negative picks take no heap memory wherever others wouldn't, but for the open question above.
+    Negative picks take no heap memory wherever others wouldn't, unless they're more than 32,768 i32
+    picks from over 2^30 rows, and one is below -2^30 or at least 2^30. Those need all 32 bits, and
+    may take one bit each on the heap.
 11. A call that takes an order refuses a partial list.
 12. Picks take at worst linear time in the rows and the picks, and a few are cheap however large the
     table is.

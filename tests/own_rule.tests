@@ -1,0 +1,76 @@
+// Tables that have a `where` of their own, written as the README shows.
+
+import reorder { Mover, Refusal }
+import ./calls { Call }
+import ./plain
+
+fn is_never_overdrawn(amounts: [Int]) -> Bool {
+  var total = 0
+  for amount in amounts {
+    total += amount
+    if total < 0 { return false }
+  }
+
+  true
+}
+
+type Ledger { ids: List<Int>, amounts: List<Int> } where is_never_overdrawn(amounts)
+
+// The ids 0, 1, 2, 3 and so on have the amounts 1, -1, 2, -2.
+fn Ledger.new(ids: [Int]) -> Ledger {
+  // allow(slow-guard): the rule is meant to run.
+  Ledger { ids, amounts: ids.map(id => if id % 2 == 0 { id / 2 + 1 } else { -(id / 2 + 1) }) }
+}
+
+// allow(slow-guard): the rule is meant to run.
+fn Ledger.move(edit self, edit arrays: Mover) {
+  edit ids = @ids
+  edit amounts = @amounts
+  arrays.move_two(edit ids, edit amounts)
+}
+
+fn Ledger.make(edit self, call: Call, edit order: [Int]) {
+  call.make(edit order, (edit arrays) => @move(edit arrays))
+}
+
+// Each call that goes forward, with the one that undoes it.
+const round_trips: [(Call, Call)] = [
+  (:apply, :undo),
+  (:apply_swaps, :undo_swaps),
+  (:apply_picks, :undo_picks),
+  (:apply_pick_swaps, :undo_pick_swaps),
+]
+
+// Brings the last deposit and its withdrawal to the front, and then puts them back.
+fn rotate_and_undo(rows: Size, apply: Call, undo: Call) -> Ledger {
+  ids = plain.identity(rows)
+  rotated = ids[rows - 2..] + ids[..rows - 2]
+  var order = if apply.takes_picks { [-2, -1] + ids[..rows - 2] } else { copy rotated }
+  var ledger = Ledger(ids)
+  ledger.make(apply, edit order)
+  moved = copy ledger
+  expect moved == Ledger(rotated)
+  ledger.make(undo, edit order)
+  expect ledger == Ledger(ids)
+  moved
+}
+
+test "a ledger of 132 rows is reordered, though it's overdrawn when it's half moved" {
+  (apply, undo) = each(round_trips)
+  ledger = rotate_and_undo(132, apply, undo)
+  expect ledger.ids[..4] == [130, 131, 0, 1] and ledger.ids[131] == 129
+  expect ledger.amounts[..4] == [66, -66, 1, -1] and ledger.amounts[130..] == [65, -65]
+}
+
+test "so is one of any even count of rows up to 2,000" {
+  set_time_limit(120s)
+  (apply, undo) = each(round_trips)
+  for rows in 2..=2000 by 2 { _ = rotate_and_undo(rows, apply, undo) }
+}
+
+test "a refusal leaves a ledger and its order as they were" {
+  call = each(Call.all)
+  var ledger = Ledger([0, 1, 2, 3]), order = [2, 3, 2, 1]
+  expect ledger.make(call, edit order) fails :repeated(2)
+  expect ledger.ids == [0, 1, 2, 3] and ledger.amounts == [1, -1, 2, -2] and order == [2, 3, 2, 1]
+}

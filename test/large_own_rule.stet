@@ -1,0 +1,66 @@
+// Times every call that takes a closure on two million rows whose prices have a `where`, written as
+// the README shows. A call takes hundredths of a second, or a minute if every batch tests the rule.
+
+import reorder { Mover, Swaps }
+
+const rows = 2_000_000
+
+type Stock { ids: List<Int>, prices: List<Int> } where prices.all(price => price >= 0)
+type Prices = List<Int> where it.all(price => price >= 0)
+
+// allow(slow-guard): the rule is meant to run.
+fn Stock.move(edit self, edit arrays: Mover) {
+  edit ids = @ids
+  edit prices = @prices
+  arrays.move_two(edit ids, edit prices)
+}
+
+// Each call is followed by the one that undoes it.
+table Call    | is_forward: Bool {
+  apply       | true
+  undo        | false
+  apply_swaps | true
+  undo_swaps  | false
+  apply_picks | true
+  undo_picks  | false
+}
+
+fn Call.make(self, edit order: [Int], arrays: fn(edit Mover)) {
+  match self {
+    :apply => reorder.apply_all(edit order, arrays)
+    :undo => reorder.undo_all(edit order, arrays)
+    :apply_swaps => Swaps.of(order).apply_all(arrays)
+    :undo_swaps => Swaps.of(order).undo_all(arrays)
+    :apply_picks => reorder.apply_picks_all(edit order, rows, arrays)
+    :undo_picks => reorder.undo_picks_all(edit order, rows, arrays)
+  }
+}
+
+fn confirm_quick<E>(what: Str, work: fn() fails E) fails E {
+  start = Clock.monotonic()
+  work()
+  time = Clock.monotonic() - start
+  if time >= 1s { panic("{what} took {time}") }
+}
+
+// allow(slow-guard): the rules are meant to run.
+fn main() {
+  identity = List.filled_by(rows, at => at)
+  rotated = identity[1..] + [0]
+  var order = copy rotated, stock = Stock { ids: identity, prices: identity }
+  var ids = copy identity, prices: Prices = copy identity
+  for call in Call.all {
+    confirm_quick("{call} on a record", () => {
+      call.make(edit order, (edit arrays) => stock.move(edit arrays))
+    })
+
+    confirm_quick("{call} on a list type", () => {
+      call.make(edit order, (edit arrays) => arrays.move_two(edit ids, edit prices))
+    })
+
+    expected = if call.is_forward { rotated } else { identity }
+    if stock.ids != expected or stock.prices != expected or ids != expected or prices != expected {
+      panic("wrong after {call}")
+    }
+  }
+}

@@ -74,3 +74,54 @@ test "a refusal leaves a ledger and its order as they were" {
   expect ledger.make(call, edit order) fails :repeated(2)
   expect ledger.ids == [0, 1, 2, 3] and ledger.amounts == [1, -1, 2, -2] and order == [2, 3, 2, 1]
 }
+
+// A row knows its position before the call and after it.
+data Row { before: Int, after: Int }
+
+// The strictest rule that a call has to allow. If it's never found broken, no rule is tested
+// between batches, so none can panic there or be run once for each.
+fn is_settled(rows: [Row]) -> Bool {
+  positions = plain.identity(rows.size)
+  rows.map(row => row.before) == positions or rows.map(row => row.after) == positions
+}
+
+type Settled = List<Row> where is_settled(it)
+
+// It has the rule on the record, and again on one field's type.
+type Strict { rows: List<Row>, typed: Settled } where is_settled(rows) and rows == typed
+
+// allow(slow-guard): the rule is meant to run.
+fn Strict.move(edit self, edit arrays: Mover) {
+  edit rows = @rows
+  edit typed = @typed
+  arrays.move_two(edit rows, edit typed)
+}
+
+// That's up to eight batches of swaps.
+type RowCount = Int where 0 <= it <= 1000
+
+// A list for the call, and the rows that it should take from `before` to `after`.
+fn drawn(call: Call, size: Size, unpicked: Size, seed: Int) -> (List<Int>, List<Row>) {
+  count = size + unpicked
+  picks = plain.shuffled_picks(size, count, seed)
+  places = plain.inverse(call.reordered(plain.padded(picks, count), plain.identity(count)))
+  rows = List.filled_by(count, at => Row { before: at, after: places[at] })
+  (if call.takes_picks { plain.with_mixed_signs(picks, count) } else { picks }, rows)
+}
+
+// allow(slow-guard): the rules are meant to run.
+test "no rule is tested on a half-moved table" (size: RowCount, spare: RowCount, seed: Int) {
+  call = each(Call.all)
+  unpicked = if call.takes_picks { spare } else { 0 }
+  (given, rows) = drawn(call, size, unpicked, seed)
+  var order = copy given, first = Strict { rows, typed: rows }, second = copy first
+  var list: Settled = copy rows
+  call.make(edit order, (edit arrays) => {
+    arrays.move_table(edit first, Strict.move, (edit rest) => {
+      rest.move(edit list, (edit last) => second.move(edit last))
+    })
+  }, unpicked)
+
+  expected = rows.sorted_by(row => row.after)
+  expect first.rows == expected and second.rows == expected and list == expected and order == given
+}

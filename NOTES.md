@@ -33,6 +33,8 @@ None.
     in as many swaps. So two picks that name one row are a repeat, however each is written, and a
     negative pick comes back negative.
 14. An unsigned pick never counts from the end, and neither does an index in an order.
+15. Written as the README shows, a table that meets its own rule before and after is reordered in
+    linear time, with its rows whole and no panic.
 
 ## Other rules
 - If a call has several faults, a closure's second call is reported first, then the first wrong

@@ -75,6 +75,9 @@ pub fn apply<I: IndexWord, T: Any>(edit order: [I], edit items: [T]) fails Refus
 // second call is refused. For more arrays, give that call a last closure, which names the rest.
 //
 //     arrays.move_four(edit a, edit b, edit c, edit d, (edit rest) => rest.move(edit e))
+//
+// If a table has a `where`, name only slices of it that were taken outside this call. Otherwise its
+// rule is tested on half-moved rows at each call of the closure, which can panic or be very slow.
 pub fn apply_all<I: IndexWord>(edit order: [I], arrays: fn(edit Mover)) fails Refusal {
   claim identical(order, old order)
 

@@ -1,7 +1,7 @@
 // Times every call that takes a closure on two million rows whose prices have a `where`, written as
 // the README shows. A call takes hundredths of a second, or a minute if every batch tests the rule.
 
-import reorder { Mover, Swaps }
+import reorder { Mover, Refusal, Swaps }
 
 const rows = 2_000_000
 
@@ -9,10 +9,8 @@ type Stock { ids: List<Int>, prices: List<Int> } where prices.all(price => price
 type Prices = List<Int> where it.all(price => price >= 0)
 
 // allow(slow-guard): the rule is meant to run.
-fn Stock.move(edit self, edit arrays: Mover) {
-  edit ids = @ids
-  edit prices = @prices
-  arrays.move_two(edit ids, edit prices)
+fn Stock.lend(edit self, call: fn(edit [Int], edit [Int]) fails Refusal) {
+  call(edit @ids, edit @prices)
 }
 
 // Each call is followed by the one that undoes it.
@@ -51,11 +49,14 @@ fn main() {
   var ids = copy identity, prices: Prices = copy identity
   for call in Call.all {
     confirm_quick("{call} on a record", () => {
-      call.make(edit order, (edit arrays) => stock.move(edit arrays))
+      stock.lend((edit lent_ids, edit lent_prices) => {
+        call.make(edit order, (edit arrays) => arrays.move_two(edit lent_ids, edit lent_prices))
+      })
     })
 
     confirm_quick("{call} on a list type", () => {
-      call.make(edit order, (edit arrays) => arrays.move_two(edit ids, edit prices))
+      edit slice = prices[..]
+      call.make(edit order, (edit arrays) => arrays.move_two(edit ids, edit slice))
     })
 
     expected = if call.is_forward { rotated } else { identity }

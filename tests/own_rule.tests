@@ -1,6 +1,6 @@
 // Tables that have a `where` of their own, written as the README shows.
 
-import reorder { Mover, Refusal }
+import reorder { Refusal }
 import ./calls { Call }
 import ./plain
 
@@ -23,14 +23,14 @@ fn Ledger.new(ids: [Int]) -> Ledger {
 }
 
 // allow(slow-guard): the rule is meant to run.
-fn Ledger.move(edit self, edit arrays: Mover) {
-  edit ids = @ids
-  edit amounts = @amounts
-  arrays.move_two(edit ids, edit amounts)
+fn Ledger.lend(edit self, call: fn(edit [Int], edit [Int]) fails Refusal) {
+  call(edit @ids, edit @amounts)
 }
 
 fn Ledger.make(edit self, call: Call, edit order: [Int]) {
-  call.make(edit order, (edit arrays) => @move(edit arrays))
+  @lend((edit ids, edit amounts) => {
+    call.make(edit order, (edit arrays) => arrays.move_two(edit ids, edit amounts))
+  })
 }
 
 // Each call that goes forward, with the one that undoes it.
@@ -91,10 +91,8 @@ type Settled = List<Row> where is_settled(it)
 type Strict { rows: List<Row>, typed: Settled } where is_settled(rows) and rows == typed
 
 // allow(slow-guard): the rule is meant to run.
-fn Strict.move(edit self, edit arrays: Mover) {
-  edit rows = @rows
-  edit typed = @typed
-  arrays.move_two(edit rows, edit typed)
+fn Strict.lend(edit self, call: fn(edit [Row], edit [Row]) fails Refusal) {
+  call(edit @rows, edit @typed)
 }
 
 // That's up to eight batches of swaps.
@@ -116,12 +114,32 @@ test "no rule is tested on a half-moved table" (size: RowCount, spare: RowCount,
   (given, rows) = drawn(call, size, unpicked, seed)
   var order = copy given, first = Strict { rows, typed: rows }, second = copy first
   var list: Settled = copy rows
-  call.make(edit order, (edit arrays) => {
-    arrays.move_table(edit first, Strict.move, (edit rest) => {
-      rest.move(edit list, (edit last) => second.move(edit last))
+  edit slice = list[..]
+  first.lend((edit a, edit b) => {
+    second.lend((edit c, edit d) => {
+      call.make(edit order, (edit arrays) => {
+        arrays.move_four(edit a, edit b, edit c, edit d, (edit rest) => rest.move(edit slice))
+      }, unpicked)
     })
-  }, unpicked)
+  })
 
   expected = rows.sorted_by(row => row.after)
   expect first.rows == expected and second.rows == expected and list == expected and order == given
+}
+
+// allow(slow-guard): the rules are meant to run.
+test "nor on a list's entries, if each has its own call" (size: RowCount, seed: Int) {
+  (given, rows) = drawn(:apply, size, 0, seed)
+  var order = copy given, columns = List<Settled>(), tables = List<Strict>()
+  columns.grow_by(2, rows)
+  tables.grow_by(2, Strict { rows, typed: rows })
+  for edit column in columns { reorder.apply(edit order, edit column) }
+  for edit entry in tables {
+    entry.lend((edit a, edit b) => {
+      reorder.apply_all(edit order, (edit arrays) => arrays.move_two(edit a, edit b))
+    })
+  }
+
+  expected = rows.sorted_by(row => row.after)
+  expect columns.all(column => column == expected) and tables.all(entry => entry.rows == expected)
 }

@@ -33,3 +33,21 @@ test "any other type of my own doesn't" {
   var picks = [Id { number: u64.max_value() }]
   expect reorder.check_picks(edit picks, 6) fails :out_of_range(0)
 }
+
+// test/top_bit.sh gives this type other top bits.
+data RowId { number: u32 }
+
+RowId is IndexWord {
+  top_bit = 1 << 31
+  fn bits(self) -> u64 { u64(@number) }
+  fn from_bits(bits: u64) -> RowId { RowId { number: u32.wrap(bits) } }
+}
+
+test "a type of my own with the right top bit refuses a repeat, and moves items" {
+  (zero, one) = (RowId { number: 0 }, RowId { number: 1 })
+  var zeros = [zero, zero], order = [one, zero], items = ['a', 'b']
+  expect reorder.check(edit zeros) fails :repeated(1)
+  expect reorder.apply_picks(edit zeros, 2, edit items) fails :repeated(1)
+  reorder.apply(edit order, edit items)
+  expect items == ['b', 'a']
+}

@@ -1,7 +1,12 @@
 # Notes
 
 ## Open questions about the spec
-None.
+- **Is it all right that two kinds of index type no longer build, though their top bit is right?**
+  Rule 16 is checked by calling `from_bits` with the bit above the top one, as the program is built.
+  So a type is refused if `bits` or `from_bits` uses a port, or if `from_bits` panics on that bit
+  where it should drop it, as `u32(bits)` does. Such a `from_bits` still works if the type's fields
+  are public and have no room for that bit. Otherwise only that call can tell its top bit from one
+  that's too low. Writing `u32.wrap(bits)` mends it.
 
 ## Rules that must always hold
 1. A list with a repeated or out-of-range index is refused before any array changes, and every other
@@ -35,6 +40,7 @@ None.
 14. An unsigned pick never counts from the end, and neither does an index in an order.
 15. Written as the README shows, a table that meets its own rule before and after is reordered in
     linear time, with its rows whole and no panic.
+16. No call succeeds or hangs with an index type whose top bit is wrong.
 
 ## Other rules
 - If a call has several faults, a closure's second call is reported first, then the first wrong

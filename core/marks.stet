@@ -145,6 +145,8 @@ fn index_in<I: IndexWord>(entry: I) -> Int { Int(entry.unmarked().bits()) }
 pub fn check_range<I: IndexWord>(order: [I], rows: Size) fails Refusal {
   claim succeeds == is_in_range(order, rows)
 
+  // Every list comes through here. A generic type's constant is only worked out if code names it.
+  _ = I.top_bit_check
   if order.find_where(entry => entry.bits() >= u64(rows)) is some(at) { fail :out_of_range(at) }
 }
 

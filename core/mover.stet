@@ -102,6 +102,9 @@ pub fn Mover.move_table<T: Any>(
 // Like `move_table`, for each entry of a list. An entry may be an array, or a whole table.
 //
 //     arrays.move_each(edit columns, (edit column, edit part) => part.move(edit column))
+//
+// The list has to be where the arrays are kept. One that's built from them holds copies, and
+// nothing notices that only those move.
 pub fn Mover.move_each<T: Any>(
   edit self,
   edit list: [T],

@@ -167,17 +167,17 @@ test "one call picks from two tables and a list of 40 arrays" {
   expect columns == List.filled(40, after)
 }
 
-data Shelf { ids: List<Int>, prices: List<Int>, weights: List<Int> }
+// Its columns are the prices and the weights.
+data Shelf { ids: List<Int>, columns: List<List<Int>> }
 
 fn Shelf.move(edit self, edit arrays: Mover) {
-  var columns = [@prices, @weights]
-  arrays.move_each(edit columns, move_column, (edit rest) => rest.move(edit @ids))
+  arrays.move_each(edit @columns, move_column, (edit rest) => rest.move(edit @ids))
 }
 
 test "a table's rows stay whole when its closure names a list of its columns, and then its ids" {
   call = each(Call.all)
-  var shelf = Shelf { ids: [7, 8, 9], prices: [70, 80, 90], weights: [1, 2, 3] }
+  var shelf = Shelf { ids: [7, 8, 9], columns: [[70, 80, 90], [1, 2, 3]] }
   order = if call.is_forward { rotation } else { plain.inverse(rotation) }
   expect call.refusal(order, (edit arrays) => shelf.move(edit arrays)) is none
-  expect shelf == Shelf { ids: [8, 9, 7], prices: [80, 90, 70], weights: [2, 3, 1] }
+  expect shelf == Shelf { ids: [8, 9, 7], columns: [[80, 90, 70], [2, 3, 1]] }
 }

@@ -78,7 +78,7 @@ test "nor for many from two million rows" {
   expect most_bytes(picks, rows, :repeated(size - 1)) == 0
 }
 
-// The last case is the one that rule 10 in NOTES.md allows on the heap.
+// The last case is the one that rule 5 in NOTES.md allows on the heap.
 test "on 2^31 rows, i32 picks only need the heap if they're many, and need every bit" {
   var picks = List.filled_by(32_769, at => i32(-1 - at))
   expect bytes_of(none, () => reorder.check_picks(edit picks, 1 << 31)) == 0

@@ -59,3 +59,14 @@ test "orders of different sizes aren't composed" {
 
   expect second == [1, 0]
 }
+
+test "orders of different sizes are refused for that, ahead of a bad index in either" {
+  var second = [5, 1, 0]
+  expect reorder.compose([0, 0], edit second) fails :wrong_size(WrongSize {
+    array: 0,
+    size: 2,
+    expected: 3,
+  })
+
+  expect second == [5, 1, 0]
+}

@@ -31,3 +31,11 @@ test "applying the inverse puts every item back" (seed: Int, given: List<Text>) 
   reorder.apply(edit order, edit items)
   expect items == given
 }
+
+test "an order that's part of a longer list is applied and inverted, and the rest is left alone" {
+  var list = [9, 2, 0, 1, -9], letters = ['a', 'b', 'c']
+  reorder.apply(edit list[1..4], edit letters)
+  expect letters == ['c', 'a', 'b'] and list == [9, 2, 0, 1, -9]
+  reorder.invert(edit list[1..4])
+  expect list == [9, 1, 2, 0, -9]
+}

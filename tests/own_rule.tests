@@ -1,6 +1,6 @@
 // Tables that have a `where` of their own, written as the README shows.
 
-import reorder { Refusal }
+import reorder { Refusal, WrongSize }
 import ./calls { Call }
 import ./plain
 
@@ -73,6 +73,27 @@ test "a refusal leaves a ledger and its order as they were" {
   var ledger = Ledger([0, 1, 2, 3]), order = [2, 3, 2, 1]
   expect ledger.make(call, edit order) fails :repeated(2)
   expect ledger.ids == [0, 1, 2, 3] and ledger.amounts == [1, -1, 2, -2] and order == [2, 3, 2, 1]
+}
+
+type Stock { ids: List<Int>, prices: List<Int> } where prices.all(price => price >= 0)
+
+// allow(slow-guard): the rule is meant to run.
+fn Stock.lend(edit self, call: fn(edit [Int], edit [Int]) fails Refusal) {
+  call(edit @ids, edit @prices)
+}
+
+test "a wrong size in the second of two lent tables leaves both as they were" {
+  call = each(Call.all)
+  var ledger = Ledger([0, 1, 2, 3]), stock = Stock { ids: [7, 8, 9], prices: [70, 80, 90] }
+  var order = [2, 3, 0, 1]
+  expect ledger.lend((edit a, edit b) => {
+    stock.lend((edit c, edit d) => {
+      call.make(edit order, (edit arrays) => arrays.move_four(edit a, edit b, edit c, edit d))
+    })
+  }) fails :wrong_size(WrongSize { array: 2, size: 3, expected: 4 })
+
+  expect ledger.ids == [0, 1, 2, 3] and ledger.amounts == [1, -1, 2, -2]
+  expect stock.ids == [7, 8, 9] and stock.prices == [70, 80, 90] and order == [2, 3, 0, 1]
 }
 
 // A row knows its position before the call and after it.

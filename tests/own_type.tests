@@ -51,3 +51,37 @@ test "a type of my own with the right top bit refuses a repeat, and moves items"
   reorder.apply(edit order, edit items)
   expect items == ['b', 'a']
 }
+
+data Slot { number: u8 }
+
+Slot is IndexWord {
+  top_bit = 1 << 7
+  fn bits(self) -> u64 { u64(@number) }
+  fn from_bits(bits: u64) -> Slot { Slot { number: u8.wrap(bits) } }
+}
+
+fn slots(numbers: [Int]) -> List<Slot> { numbers.map(number => Slot { number: u8(number) }) }
+
+test "an order of my own type is applied and inverted without a spare bit" {
+  rotated = plain.identity(200)[1..] + [0]
+  var order = slots(rotated), ids = plain.identity(200)
+  reorder.apply(edit order, edit ids)
+  expect ids == rotated and order == slots(rotated)
+  reorder.invert(edit order)
+  expect order == slots([199] + plain.identity(199))
+}
+
+// test/top_bit.sh shows that a type like this doesn't build with a top bit of 1 << 32.
+type Place = distinct u32
+
+Place is IndexWord {
+  top_bit = 1 << 31
+  fn bits(self) -> u64 { u64(u32(self)) }
+  fn from_bits(bits: u64) -> Place { Place(u32(bits)) }
+}
+
+test "a distinct u32 moves items, though its from_bits would panic on a 33rd bit" {
+  var order = [Place(1), Place(0)], items = ['a', 'b']
+  reorder.apply(edit order, edit items)
+  expect items == ['b', 'a']
+}

@@ -65,3 +65,15 @@ test "swaps refuse an array of the wrong size before any array changes" {
   expect swaps.undo(edit wrong) fails :wrong_size(WrongSize { array: 0, size: 4, expected: 3 })
   expect right == [7, 8, 9] and wrong == [1, 2, 3, 4]
 }
+
+test "the swaps of picks can be applied twice, and undone twice" {
+  swaps = Swaps.of_picks([2, 0, -1], 6)
+  var letters = ['a', 'b', 'c', 'd', 'e', 'f']
+  swaps.apply(edit letters)
+  expect letters == ['c', 'a', 'f', 'd', 'e', 'b']
+  swaps.apply(edit letters)
+  expect letters == ['f', 'c', 'b', 'd', 'e', 'a']
+  swaps.undo(edit letters)
+  swaps.undo(edit letters)
+  expect letters == ['a', 'b', 'c', 'd', 'e', 'f']
+}

@@ -8,7 +8,8 @@ import ./core/index_word { row_of }
 import ./core/marks { indices, is_order, names_every_position }
 import ./core/padding { head, is_picked, links_keep_heads, origin, padded, padding_is_order }
 import ./core/permute { is_gathered, items_land, picked_items_land }
-import ./core/picks { are_picks, are_rows, front_fits, rows_of }
+import ./core/picks { are_picks, front_fits }
+import ./core/ranges { are_rows, rows_of }
 import ./core/signed_marks { SignedMarks }
 import ./core/swap_lists { is_swapped, is_within, same_swaps_same_start, source, swaps_chain }
 import ./core/swaps { positions }

@@ -19,7 +19,8 @@ import ./core/marks { Marks }
 import ./core/mover
 import ./core/padding { is_picked }
 import ./core/permute { is_gathered, items_land, picked_items_land }
-import ./core/picks { are_picks, check_all, rows_of }
+import ./core/picks { are_picks, check_all }
+import ./core/ranges { rows_of }
 import ./core/refusal
 import ./core/swap_lists { is_swapped, swaps_chain }
 import ./core/swaps

@@ -1,14 +1,14 @@
 // The integer types that a list of indices can be made of.
 
-import type_parts { Refused }
 import ./stored { Stored }
+import ./top_bit_check { check_top_bit }
 
 // Lets one piece of code work on the bits of any integer type.
 pub trait IndexWord: Plain + Stored {
   // The type's highest bit. A list whose indices are all below this has that bit to spare.
   const top_bit: u64
 
-  // Working this out stops the build if `top_bit` is wrong.
+  // Working this out stops the build if `top_bit` is wrong. See top_bit_check.stet.
   internal const top_bit_check: () = check_top_bit<Self>()
 
   // Whether the type has negative values. As picks, those count from the end.
@@ -85,25 +85,6 @@ pub trait IndexWord: Plain + Stored {
     value = if Self.is_signed { Int.wrap(@bits()) } else { Int(@bits()) }
     if value < 0 { rows + value } else { value }
   }
-}
-
-// The top bit has to be one bit that the type holds, and the type mustn't hold the next one.
-fn check_top_bit<I: IndexWord>() fails Refused {
-  is_right = I.top_bit.is_power_of_two()
-    and holds_bit<I>(I.top_bit.trailing_zeros())
-    and not holds_bit<I>(I.top_bit.trailing_zeros() + 1)
-  if not is_right {
-    fail Refused {
-      message: "This index type's top bit is wrong: {I.top_bit} isn't its highest bit.",
-    }
-  }
-}
-
-// A `from_bits` may panic on a bit that doesn't fit, so it's only asked about those that might.
-fn holds_bit<I: IndexWord>(place: Int) -> Bool {
-  if place >= I.most_bits() { return false }
-  bit = u64(1) << place
-  (I.from_bits(bit).bits() & bit) != 0
 }
 
 // The row that a pick names, which may be out of range.

@@ -6,6 +6,7 @@
 
 import bitset { BitSet }
 import ./index_word { IndexWord }
+import ./ranges { check_index_range, is_in_range }
 import ./refusal { Refusal }
 
 // How many indices the check reads at a time.
@@ -61,7 +62,7 @@ pub fn Marks.check_other<I: IndexWord>(take self, edit order: [I], other: [I]) f
   claim every at in 0..order.size { identical(order[at], @entry(old order, at)) }
 
   spec given_marks = self
-  check_range(other, other.size) catch refusal {
+  check_index_range(other, other.size) catch refusal {
     @clear(edit order)
     fail refusal
   }
@@ -88,7 +89,7 @@ pub fn Marks.clear<I: IndexWord>(take self, edit order: [I]) {
   if self is :in_place { unmark_all(edit order) }
 }
 
-// Marks for a list that has passed `check_range`, with none set yet.
+// Marks for a list that has passed `check_index_range`, with none set yet.
 pub fn Marks.blank<I: IndexWord>(order: [I], rows: Size) -> Marks {
   proved require is_in_range(order, rows)
   claim result.hides(order, order) and result.has_none(order)
@@ -141,15 +142,6 @@ fn has_spare_bit<I: IndexWord>(order: [I]) -> Bool { u64(order.size) <= I.top_bi
 // The index in an entry whose top bit is borrowed.
 fn index_in<I: IndexWord>(entry: I) -> Int { Int(entry.unmarked().bits()) }
 
-// This has to pass before any bit is borrowed, or a bad index's top bit would be taken for a mark.
-pub fn check_range<I: IndexWord>(order: [I], rows: Size) fails Refusal {
-  claim succeeds == is_in_range(order, rows)
-
-  // Every list comes through here. A generic type's constant is only worked out if code names it.
-  _ = I.top_bit_check
-  if order.find_where(entry => entry.bits() >= u64(rows)) is some(at) { fail :out_of_range(at) }
-}
-
 fn mark_in_place<I: IndexWord>(edit order: [I]) fails Refusal {
   require has_spare_bit(order)
   claim never allocates
@@ -159,7 +151,7 @@ fn mark_in_place<I: IndexWord>(edit order: [I]) fails Refusal {
     every entry in order { entry.is_marked() }
   }
 
-  check_range(order, order.size)
+  check_index_range(order, order.size)
   grouped = order.size - order.size % group_size
   for number in 0..order.size / group_size {
     at = number * group_size
@@ -207,7 +199,7 @@ pub fn mark_aside<I: IndexWord>(order: [I]) -> BitSet fails Refusal {
     every at in 0..order.size { result.has(at) }
   }
 
-  check_range(order, order.size)
+  check_index_range(order, order.size)
   var marks = room_for(order.size)
   for at, entry in order {
     invariant is_distinct_up_to(order, at)
@@ -240,10 +232,6 @@ pub spec fn indices<I: IndexWord>(order: [I]) -> [Int] {
 // No index is out of range, and none is repeated.
 pub spec fn is_order<I: IndexWord>(order: [I]) -> Bool {
   is_in_range(order, order.size) and is_distinct_up_to(order, order.size)
-}
-
-pub spec fn is_in_range<I: IndexWord>(order: [I], rows: Int) -> Bool {
-  every entry in order { entry.bits() < rows }
 }
 
 pub spec fn is_distinct_up_to<I: IndexWord>(order: [I], end: Int) -> Bool {

@@ -8,7 +8,8 @@ import ./marks { Marks, indices, is_order }
 import ./mover { Mover }
 import ./padding { is_picked, padded }
 import ./pick_marks { PickMarks }
-import ./picks { check_rows, front_fits, is_ready, mark_picked, rows_of }
+import ./picks { front_fits, is_ready, mark_picked }
+import ./ranges { check_pick_range, rows_of }
 import ./refusal { Refusal }
 import ./signed_marks { SignedMarks }
 import ./swap_lists { is_swapped, reversal_is_inverse }
@@ -59,7 +60,7 @@ pub fn picked_rows<I: IndexWord>(
   claim identical(picks, old picks)
 
   var mover = Mover.checked(rows, each_array)
-  match check_rows(picks, rows) {
+  match check_pick_range(picks, rows) {
     :none_negative =>
       move_picked(Marks.blank(picks, rows), edit picks, rows, direction, edit mover, each_array)
     :some_negative => move_picked(

@@ -5,10 +5,11 @@
 // passes together take about a step for each row. Rows that nobody picked are skipped between
 // windows, so a few picks take a few passes, however many rows there are.
 
-import ./index_word { IndexWord, row_of }
-import ./marks { Marks, check_range, is_in_range }
+import ./index_word { IndexWord }
+import ./marks { Marks }
 import ./padding { are_different }
 import ./pick_marks { PickMarks }
+import ./ranges { are_rows, check_pick_range, rows_of }
 import ./refusal { Refusal }
 import ./signed_marks { SignedMarks }
 
@@ -17,30 +18,10 @@ pub fn check_all<I: IndexWord>(edit picks: [I], rows: Size) fails Refusal {
   claim succeeds == are_picks(old picks, rows)
   claim identical(picks, old picks)
 
-  match check_rows(picks, rows) {
+  match check_pick_range(picks, rows) {
     :none_negative => check_repeats(Marks.blank(picks, rows), edit picks, rows)
     :some_negative => check_repeats(SignedMarks.blank(picks, rows), edit picks, rows)
   }
-}
-
-// This says which kind of marks a list needs.
-pub type Signs = none_negative | some_negative
-
-// Fails if a pick is out of range. This has to pass before any bit is borrowed.
-pub fn check_rows<I: IndexWord>(picks: [I], rows: Size) -> Signs fails Refusal {
-  claim succeeds == are_rows(rows_of(picks, rows), rows)
-  claim if succeeds { (result is :none_negative) == is_in_range(picks, rows) }
-
-  check_range(picks, rows) catch refusal {
-    if not I.is_signed { fail refusal }
-    for at, pick in picks {
-      if not (-rows <= Int.wrap(pick.bits()) < rows) { fail :out_of_range(at) }
-    }
-
-    return :some_negative
-  }
-
-  :none_negative
 }
 
 fn check_repeats<I: IndexWord, M: PickMarks<I>>(take marks: M, edit picks: [I], rows: Size)
@@ -133,18 +114,9 @@ fn mark_window<I: IndexWord, M: PickMarks<I>>(
 
 // The claims above are written in these terms.
 
-// The rows that the picks name.
-pub spec fn rows_of<I: IndexWord>(picks: [I], rows: Int) -> [Int] {
-  picks.map(pick => row_of(pick, rows))
-}
-
 // No pick is out of range, and no two name the same row.
 pub spec fn are_picks<I: IndexWord>(picks: [I], rows: Int) -> Bool {
   are_different(rows_of(picks, rows), rows)
-}
-
-pub spec fn are_rows(named: [Int], rows: Int) -> Bool {
-  every row in named { 0 <= row < rows }
 }
 
 // The picks are in range, and no mark is set yet.

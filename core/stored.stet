@@ -1,4 +1,9 @@
 // How many bits a type is stored in, as far as its declaration shows.
+//
+// This is only here for top_bit_check.stet, so that it needn't give `from_bits` a bit that the type
+// has no room for. Without it, no index type would build whose `from_bits` panics on such a bit, as
+// `u32(bits)` does. With it, one builds if it's a distinct type, or a record with public fields,
+// that its number fills.
 
 // Every type meets this, with no line of its own.
 pub trait Stored reads {

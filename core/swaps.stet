@@ -9,7 +9,8 @@ import ./marks { Marks }
 import ./mover { Mover }
 import ./padding { padded }
 import ./pick_marks { PickMarks }
-import ./picks { are_picks, check_rows, front_fits, is_ready, mark_picked, rows_of }
+import ./picks { are_picks, front_fits, is_ready, mark_picked }
+import ./ranges { check_pick_range, rows_of }
 import ./refusal { Refusal }
 import ./signed_marks { SignedMarks }
 import ./swap_lists { is_swapped, is_within, reversal_undoes, swaps_chain }
@@ -61,11 +62,15 @@ pub fn Swaps.of(order: [I]) -> Swaps<I> fails Refusal {
   }
 
   given: ProofOnly<List<Int>> = proof_only(marks.indices(order))
-  var links = ReadOnly.checked(order), nothing = List<I>()
-  var walk = Walk(links, nothing, given, order.size, walkers.reach(order.size), :forward)
+  var links = ReadOnly.checked(order)
+
+  // A walk is always lent a list to edit, for marks that are kept in it. These links hold their
+  // order and never look at that list, so an empty one does, and takes no memory.
+  var none_lent = List<I>()
+  var walk = Walk(links, none_lent, given, order.size, walkers.reach(order.size), :forward)
   var batch = Batch(), steps = List<(I, I)>()
-  while walk.fill(edit batch, edit links, edit nothing) {
-    invariant walk.is_under_way(links, nothing, given, :forward)
+  while walk.fill(edit batch, edit links, edit none_lent) {
+    invariant walk.is_under_way(links, none_lent, given, :forward)
     invariant positions(steps, order.size) == walk.trail.swaps
 
     proof marks.holds_every_position(order)
@@ -84,7 +89,7 @@ pub fn Swaps.of_picks(picks: [I], rows: Size) -> Swaps<I> fails Refusal {
       and moves_by(positions(result.steps, rows), padded(rows_of(picks, rows), rows), :forward)
   }
 
-  match check_rows(picks, rows) {
+  match check_pick_range(picks, rows) {
     :none_negative => split_picks(Marks.blank(picks, rows), picks, rows)
     :some_negative => split_picks(SignedMarks.blank(picks, rows), picks, rows)
   }

@@ -5,7 +5,7 @@
 import ./core/cycles { Direction, reversal_goes_backward }
 import ./core/fewest { direct_swaps_are_fewest }
 import ./core/index_word { row_of }
-import ./core/marks { indices, is_order, names_every_position }
+import ./core/orders { indices, is_order, names_every_position }
 import ./core/padding { head, is_picked, links_keep_heads, origin, padded, padding_is_order }
 import ./core/permute { is_gathered, items_land, picked_items_land }
 import ./core/picks { are_picks, front_fits }

@@ -15,8 +15,8 @@ pub module
 
 import ./core/algebra
 import ./core/index_word
-import ./core/marks { Marks }
 import ./core/mover
+import ./core/orders { is_order, mark_order, names_every_position }
 import ./core/padding { is_picked }
 import ./core/permute { is_gathered, items_land, picked_items_land }
 import ./core/picks { are_picks, check_all }
@@ -37,15 +37,15 @@ pub type WrongSize = refusal.WrongSize
 // Fails unless the list is a permutation. The other calls check their lists too, so there's no need
 // to call this first.
 pub fn check<I: IndexWord>(edit order: [I]) fails Refusal {
-  claim succeeds == marks.is_order(old order)
+  claim succeeds == is_order(old order)
   claim identical(order, old order)
 
-  Marks.checked(edit order).clear(edit order)
+  mark_order(edit order).clear(edit order)
 }
 
 // Reorders one array, so that position i gets the item that was at `order[i]`.
 pub fn apply<I: IndexWord, T: Any>(edit order: [I], edit items: [T]) fails Refusal {
-  claim succeeds == (marks.is_order(old order) and items.size == order.size)
+  claim succeeds == (is_order(old order) and items.size == order.size)
   claim identical(order, old order)
   claim if fails { identical(items, old items) }
   claim if succeeds { is_gathered(items, old items, order) }
@@ -87,7 +87,7 @@ pub fn apply_all<I: IndexWord>(edit order: [I], arrays: fn(edit Mover)) fails Re
 
 // Reverses `apply`, so that the item at position i goes to `order[i]`.
 pub fn undo<I: IndexWord, T: Any>(edit order: [I], edit items: [T]) fails Refusal {
-  claim succeeds == (marks.is_order(old order) and items.size == order.size)
+  claim succeeds == (is_order(old order) and items.size == order.size)
   claim identical(order, old order)
   claim if fails { identical(items, old items) }
   claim if succeeds { is_gathered(old items, items, order) }
@@ -116,25 +116,24 @@ pub fn undo_all<I: IndexWord>(edit order: [I], arrays: fn(edit Mover)) fails Ref
 
 // Changes the order into its inverse, so that applying it does what undoing it did.
 pub fn invert<I: IndexWord>(edit order: [I]) fails Refusal {
-  claim succeeds == marks.is_order(old order)
+  claim succeeds == is_order(old order)
   claim if fails { identical(order, old order) }
-  claim if succeeds { marks.is_order(order) }
+  claim if succeeds { is_order(order) }
   claim if succeeds {
     every at, entry in old order { order[Int(entry.bits())].bits() == at }
   }
 
   algebra.invert(edit order, walkers.reach(order.size))
-  proof marks.names_every_position(old order)
+  proof names_every_position(old order)
 }
 
 // Changes `second` into the one order that does what applying `first` and then `second` did.
 //
 // Both have to be permutations of the same size. If neither is one, the refusal is about `second`.
 pub fn compose<I: IndexWord>(first: [I], edit second: [I]) fails Refusal {
-  claim succeeds
-    == (marks.is_order(first) and marks.is_order(old second) and first.size == second.size)
+  claim succeeds == (is_order(first) and is_order(old second) and first.size == second.size)
   claim if succeeds {
-    is_gathered(second, first, old second) and marks.is_order(second)
+    is_gathered(second, first, old second) and is_order(second)
   } else {
     identical(second, old second)
   }

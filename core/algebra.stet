@@ -1,8 +1,9 @@
 // The calls that change an order into another one.
 
 import ./index_word { IndexWord }
-import ./marks { Marks, holds_every_position, is_order }
+import ./orders { check_other, holds_every_position, is_order, mark_order }
 import ./refusal { Refusal, WrongSize }
+import ./top_bit_marks { TopBitMarks }
 import ./walkers { Queue, Walker }
 
 // Turns each link of each cycle around.
@@ -11,7 +12,7 @@ pub fn invert<I: IndexWord>(edit order: [I], reach: Size) fails Refusal {
   claim if succeeds { is_inverse(order, old order) } else { identical(order, old order) }
 
   given: ProofOnly<List<I>> = proof_only(order)
-  var marks = Marks.checked(edit order), queue = Queue(reach)
+  var marks = mark_order(edit order), queue = Queue(reach)
   for start in 0..order.size {
     invariant is_partly_turned(given, order, marks, queue.waiting())
     invariant every at in 0..start { not marks.has(order, at) }
@@ -43,7 +44,7 @@ pub fn invert<I: IndexWord>(edit order: [I], reach: Size) fails Refusal {
 inline fn turn_links<I: IndexWord>(
   from: Walker,
   edit order: [I],
-  edit marks: Marks,
+  edit marks: TopBitMarks,
   edit queue: Queue,
   given: ProofOnly<List<I>>,
 ) {
@@ -73,7 +74,7 @@ pub fn compose<I: IndexWord>(first: [I], edit second: [I]) fails Refusal {
     fail :wrong_size(WrongSize { array: 0, size: first.size, expected: second.size })
   }
 
-  Marks.checked(edit second).check_other(edit second, first)
+  check_other(mark_order(edit second), edit second, first)
   for edit entry in second { entry = first[Int(entry.bits())] }
 }
 
@@ -89,7 +90,7 @@ pub spec fn is_inverse<I: IndexWord>(inverse: [I], order: [I]) -> Bool {
 spec fn is_partly_turned<I: IndexWord>(
   given: [I],
   order: [I],
-  marks: Marks,
+  marks: TopBitMarks,
   walkers: [Walker],
 ) -> Bool {
   order.size == given.size
@@ -107,6 +108,6 @@ spec fn is_partly_turned<I: IndexWord>(
     }
 }
 
-spec fn is_turned<I: IndexWord>(order: [I], marks: Marks, from: Int, to: Int) -> Bool {
+spec fn is_turned<I: IndexWord>(order: [I], marks: TopBitMarks, from: Int, to: Int) -> Bool {
   0 <= to < order.size and not marks.has(order, to) and order[to].bits() == from
 }

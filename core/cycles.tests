@@ -1,11 +1,11 @@
 // The package only uses the queue on large orders. A short reach brings it into play on small ones.
 
 import /tests/plain
-import ./marks { Marks }
+import ./orders { mark_order }
 
 fn expect_plain_result(order: [Int], reach: Size, direction: Direction) {
   var items = plain.identity(order.size), lent = copy order, swap_count = 0
-  var marks = Marks.checked(edit lent), batch = Batch()
+  var marks = mark_order(edit lent), batch = Batch()
   var walk = Walk(marks, lent, proof_only(order), order.size, reach, direction)
   while walk.fill(edit batch, edit marks, edit lent) {
     for (a, b) in batch.swaps() { items.swap(a, b) }

@@ -2,8 +2,9 @@
 
 import bitset { BitSet }
 import ./index_word { IndexWord }
-import ./marks { Marks, mark_aside, visit_aside }
+import ./orders { mark_aside }
 import ./refusal { Refusal }
+import ./top_bit_marks { TopBitMarks, visit_aside }
 
 // An order's indices, with a mark on each position that has yet to be visited. A value can't hold a
 // list that it edits, so that's passed to each call as `lent`.
@@ -21,7 +22,7 @@ pub trait Links<I: IndexWord> {
     }
 }
 
-pub Marks is Links {
+pub TopBitMarks is Links {
   spec fn is_marked(self, lent: [I], at: Int) -> Bool { 0 <= at < lent.size and @has(lent, at) }
 
   spec fn index(self, lent: [I], at: Int) -> Int? {

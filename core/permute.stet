@@ -4,8 +4,8 @@ import ./batch { Batch }
 import ./chains { PickWalk }
 import ./cycles { Direction, Walk, moves_by }
 import ./index_word { IndexWord }
-import ./marks { Marks, indices, is_order }
 import ./mover { Mover }
+import ./orders { indices, is_order, mark_order }
 import ./padding { is_picked, padded }
 import ./pick_marks { PickMarks }
 import ./picks { front_fits, is_ready, mark_picked }
@@ -13,6 +13,7 @@ import ./ranges { check_pick_range, rows_of }
 import ./refusal { Refusal }
 import ./signed_marks { SignedMarks }
 import ./swap_lists { is_swapped, reversal_is_inverse }
+import ./top_bit_marks { TopBitMarks }
 import ./walkers
 
 pub fn arrays<I: IndexWord>(edit order: [I], direction: Direction, each_array: fn(edit Mover))
@@ -22,7 +23,7 @@ pub fn arrays<I: IndexWord>(edit order: [I], direction: Direction, each_array: f
   // The arrays are measured first, since nothing may fail while the order is marked.
   var mover = Mover.checked(order.size, each_array)
   given: ProofOnly<List<Int>> = proof_only(indices(order))
-  var marks = Marks.checked(edit order)
+  var marks = mark_order(edit order)
   var walk = Walk(marks, order, given, order.size, walkers.reach(order.size), direction)
   while fill(edit walk, edit mover.batch, edit marks, edit order) {
     invariant walk.is_under_way(marks, order, given, direction)
@@ -40,11 +41,11 @@ pub fn arrays<I: IndexWord>(edit order: [I], direction: Direction, each_array: f
 inline fn fill<I: IndexWord>(
   edit walk: Walk,
   edit batch: Batch,
-  edit marks: Marks,
+  edit marks: TopBitMarks,
   edit order: [I],
 ) -> Bool {
   if marks is :aside(_) { return walk.fill(edit batch, edit marks, edit order) }
-  var in_place = Marks.in_place
+  var in_place = TopBitMarks.in_place
   has_more = walk.fill(edit batch, edit in_place, edit order)
   marks = in_place  // This changes nothing, but lets the proof follow the marks.
   has_more
@@ -61,8 +62,14 @@ pub fn picked_rows<I: IndexWord>(
 
   var mover = Mover.checked(rows, each_array)
   match check_pick_range(picks, rows) {
-    :none_negative =>
-      move_picked(Marks.blank(picks, rows), edit picks, rows, direction, edit mover, each_array)
+    :none_negative => move_picked(
+      TopBitMarks.blank(picks, rows),
+      edit picks,
+      rows,
+      direction,
+      edit mover,
+      each_array,
+    )
     :some_negative => move_picked(
       SignedMarks.blank(picks, rows),
       edit picks,

@@ -1,7 +1,7 @@
 // How the check and the walk read picks, and keep a mark for each of their positions.
 
 import ./index_word { IndexWord, row_of }
-import ./marks { Marks }
+import ./top_bit_marks { TopBitMarks }
 
 // Each kind of marks gets its own copy of the check and the walk, so none slows down another. A
 // value can't hold a list that it edits, so the picks are passed to each call.
@@ -52,7 +52,7 @@ pub trait PickMarks<I: IndexWord> {
 }
 
 // These are an order's marks, which suit picks that have no negative number.
-pub Marks is PickMarks {
+pub TopBitMarks is PickMarks {
   spec fn has(self, picks: [I], at: Int) -> Bool { @has(picks, at) }
   spec fn is_on_heap(self) -> Bool { self is :aside(_) }
 

@@ -6,12 +6,12 @@
 // windows, so a few picks take a few passes, however many rows there are.
 
 import ./index_word { IndexWord }
-import ./marks { Marks }
 import ./padding { are_different }
 import ./pick_marks { PickMarks }
 import ./ranges { are_rows, check_pick_range, rows_of }
 import ./refusal { Refusal }
 import ./signed_marks { SignedMarks }
+import ./top_bit_marks { TopBitMarks }
 
 // Fails unless the picks name different rows of the table.
 pub fn check_all<I: IndexWord>(edit picks: [I], rows: Size) fails Refusal {
@@ -19,7 +19,7 @@ pub fn check_all<I: IndexWord>(edit picks: [I], rows: Size) fails Refusal {
   claim identical(picks, old picks)
 
   match check_pick_range(picks, rows) {
-    :none_negative => check_repeats(Marks.blank(picks, rows), edit picks, rows)
+    :none_negative => check_repeats(TopBitMarks.blank(picks, rows), edit picks, rows)
     :some_negative => check_repeats(SignedMarks.blank(picks, rows), edit picks, rows)
   }
 }

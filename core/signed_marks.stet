@@ -5,9 +5,9 @@
 
 import bitset { BitSet }
 import ./index_word { IndexWord }
-import ./marks { room_for }
 import ./pick_marks { PickMarks }
 import ./stack_bits { StackBits }
+import ./top_bit_marks { room_for }
 
 pub type SignedMarks = in_place | on_stack(StackBits) | on_heap(BitSet)
 

@@ -5,8 +5,8 @@ import ./chains { PickWalk }
 import ./cycles { Walk, moves_by }
 import ./index_word { IndexWord, row_of }
 import ./links { ReadOnly }
-import ./marks { Marks }
 import ./mover { Mover }
+import ./orders { holds_every_position, indices, is_order }
 import ./padding { padded }
 import ./pick_marks { PickMarks }
 import ./picks { are_picks, front_fits, is_ready, mark_picked }
@@ -14,6 +14,7 @@ import ./ranges { check_pick_range, rows_of }
 import ./refusal { Refusal }
 import ./signed_marks { SignedMarks }
 import ./swap_lists { is_swapped, is_within, reversal_undoes, swaps_chain }
+import ./top_bit_marks { TopBitMarks }
 import ./walkers
 
 // The fewest swaps that do what an order or picks do. Using them needs no marks and no second check
@@ -55,13 +56,13 @@ inline fn step_for<I: IndexWord>(front: Int, row: Int, rows: Size) -> (I, I) {
 
 // Checks an order and splits it. The order is only read, so this keeps its marks aside.
 pub fn Swaps.of(order: [I]) -> Swaps<I> fails Refusal {
-  claim succeeds == marks.is_order(order)
+  claim succeeds == is_order(order)
   claim if succeeds {
     result.size == order.size
-      and moves_by(positions(result.steps, order.size), marks.indices(order), :forward)
+      and moves_by(positions(result.steps, order.size), indices(order), :forward)
   }
 
-  given: ProofOnly<List<Int>> = proof_only(marks.indices(order))
+  given: ProofOnly<List<Int>> = proof_only(indices(order))
   var links = ReadOnly.checked(order)
 
   // A walk is always lent a list to edit, for marks that are kept in it. These links hold their
@@ -73,7 +74,7 @@ pub fn Swaps.of(order: [I]) -> Swaps<I> fails Refusal {
     invariant walk.is_under_way(links, none_lent, given, :forward)
     invariant positions(steps, order.size) == walk.trail.swaps
 
-    proof marks.holds_every_position(order)
+    proof holds_every_position(order)
     add_steps(edit steps, batch.swaps(), order.size)
   }
 
@@ -90,7 +91,7 @@ pub fn Swaps.of_picks(picks: [I], rows: Size) -> Swaps<I> fails Refusal {
   }
 
   match check_pick_range(picks, rows) {
-    :none_negative => split_picks(Marks.blank(picks, rows), picks, rows)
+    :none_negative => split_picks(TopBitMarks.blank(picks, rows), picks, rows)
     :some_negative => split_picks(SignedMarks.blank(picks, rows), picks, rows)
   }
 }

@@ -16,7 +16,7 @@ pub module
 import ./core/algebra
 import ./core/index_word
 import ./core/mover
-import ./core/orders { is_order, mark_order, names_every_position }
+import ./core/orders { check_order, is_order, names_every_position }
 import ./core/padding { is_picked }
 import ./core/permute { is_gathered, items_land, picked_items_land }
 import ./core/picks { are_picks, check_all }
@@ -40,7 +40,7 @@ pub fn check<I: IndexWord>(edit order: [I]) fails Refusal {
   claim succeeds == is_order(old order)
   claim identical(order, old order)
 
-  mark_order(edit order).clear(edit order)
+  check_order(edit order)
 }
 
 // Reorders one array, so that position i gets the item that was at `order[i]`.

@@ -94,7 +94,7 @@ spec fn is_partly_turned<I: IndexWord>(
   walkers: [Walker],
 ) -> Bool {
   order.size == given.size
-    and (marks is :aside(_) or order.size <= I.top_bit)
+    and (marks is :on_heap(_) or order.size <= I.top_bit)
     and (every walker in walkers {
       0 <= walker.holder < given.size and walker.next == given[walker.holder].bits()
     })

@@ -55,7 +55,7 @@ pub fn PickWalk.new<I: IndexWord, M: PickMarks<I>>(
       invariant has_picks(marks, picks, given, rows)
         and every done in 0..at { marks.has(picks, done) }
 
-      _ = marks.add(edit picks, at)
+      _ = marks.mark(edit picks, at)
     }
   }
 
@@ -116,7 +116,7 @@ pub fn PickWalk.fill<I: IndexWord, M: PickMarks<I>>(
     } else if @pass == :chains {
       @fetch(edit batch, edit marks, edit picks)
     } else {
-      @visit(edit batch, edit marks, edit picks)
+      @advance(edit batch, edit marks, edit picks)
     }
   }
 
@@ -138,15 +138,15 @@ inline fn PickWalk.fetch<I: IndexWord, M: PickMarks<I>>(
   claim marks.hides(picks, (old marks).entries(old picks))
 
   proof pick_trail.chain_goes_on(@trail, @start, @at)
-  if marks.is_set(picks, @at) { return @next_start() }
+  if marks.is_marked(picks, @at) { return @next_start() }
   next = marks.row_at(picks, @at, @rows)
   @swap(@at, next, edit batch)
-  if next < picks.size { _ = @unmark(next, edit marks, edit picks) }
+  if next < picks.size { _ = @visit(next, edit marks, edit picks) }
   if next < @start { @at = next } else { @next_start() }
 }
 
 // Takes one link of a cycle, or of any stretch when going backward.
-inline fn PickWalk.visit<I: IndexWord, M: PickMarks<I>>(
+inline fn PickWalk.advance<I: IndexWord, M: PickMarks<I>>(
   edit self,
   edit batch: Batch,
   edit marks: M,
@@ -171,7 +171,7 @@ inline fn PickWalk.visit<I: IndexWord, M: PickMarks<I>>(
     pick_trail.way_back_goes_on(@trail, @start, @at)
   }
 
-  next = @unmark(@at, edit marks, edit picks) else return @next_start()
+  next = @visit(@at, edit marks, edit picks) else return @next_start()
   if next != @start {
     @swap(if @pass == :cycles { @at } else { @start }, next, edit batch)
   }
@@ -184,14 +184,14 @@ inline fn PickWalk.next_start(edit self) {
   @at = @start
 }
 
-inline fn PickWalk.unmark<I: IndexWord, M: PickMarks<I>>(
+inline fn PickWalk.visit<I: IndexWord, M: PickMarks<I>>(
   edit self,
   at: Int,
   edit marks: M,
   edit picks: [I],
 ) -> Int? {
   @trail = proof_only(@trail.without_mark(at))
-  marks.follow(edit picks, at, @rows)
+  marks.visit(edit picks, at, @rows)
 }
 
 inline fn PickWalk.swap(edit self, a: Int, b: Int, edit batch: Batch) {

@@ -34,7 +34,7 @@ pub inline fn Walk.new<I: IndexWord, L: Links<I>>(
 ) -> Walk {
   proved require order.size == size
   proved require every at, index in order {
-    0 <= index < size and links.is_marked(lent, at) and links.index(lent, at) == index
+    0 <= index < size and links.has(lent, at) and links.index(lent, at) == index
   }
 
   claim result.is_under_way(links, lent, order, direction) and result.trail.swaps.is_empty()
@@ -57,9 +57,8 @@ pub inline fn Walk.fill<I: IndexWord, L: Links<I>>(
   claim @is_under_way(links, lent, order, direction) and @trail.swaps == before + batch.swaps()
   claim result == not batch.is_empty()
   claim if not result {
-    moves_by(@trail.swaps, order, direction) and every at, index in order {
-      not links.is_marked(lent, at) and links.index(lent, at) == index
-    }
+    moves_by(@trail.swaps, order, direction)
+      and every at, index in order { not links.has(lent, at) and links.index(lent, at) == index }
   }
 
   batch.clear()
@@ -138,7 +137,7 @@ inline fn Walk.visit<I: IndexWord, L: Links<I>>(
   edit lent: [I],
 ) -> Int? {
   @trail = proof_only(Trail { ..@trail, visited: @trail.visited + [at] })
-  links.follow(edit lent, at)
+  links.visit(edit lent, at)
 }
 
 inline fn Walk.swap(edit self, a: Int, b: Int, edit batch: Batch) {
@@ -158,7 +157,7 @@ spec fn Trail.with_swap(self, a: Int, b: Int) -> Trail {
 // The links are the order's, and are marked just where the walk hasn't been.
 spec fn Trail.agrees_with<I: IndexWord, L: Links<I>>(self, links: L, lent: [I]) -> Bool {
   every at, index in @order {
-    links.index(lent, at) == index and links.is_marked(lent, at) == not @visited.has(at)
+    links.index(lent, at) == index and links.has(lent, at) == not @visited.has(at)
   }
 }
 

@@ -5,14 +5,18 @@
 
 import bitset { BitSet }
 import ./index_word { IndexWord }
+import ./marks { Marks, has_spare_bit, room_for }
 import ./ranges { check_index_range, is_in_range }
 import ./refusal { Refusal }
-import ./top_bit_marks {
-  TopBitMarks, has_same_indices, has_spare_bit, index_in, room_for, unmark_all,
-}
+import ./top_bit_marks { TopBitMarks, clear_in_place, has_same_indices, index_in }
 
 // How many indices the check reads at a time.
 const group_size = 8
+
+// Fails unless the list is a permutation, and leaves it as it was.
+pub fn check_order<I: IndexWord>(edit order: [I]) fails Refusal {
+  if mark_order(edit order) is :in_place { clear_in_place(edit order) }
+}
 
 // Checks a list. A permutation is left with every position marked, so the caller has to visit them
 // all, or else call `clear`. Any other list is left as it was.
@@ -24,13 +28,13 @@ pub fn mark_order<I: IndexWord>(edit order: [I]) -> TopBitMarks fails Refusal {
   // The marks only go on the heap if an index needs the top bit.
   claim if succeeds { (result is :in_place) == (order.size <= I.top_bit) }
 
-  if not has_spare_bit(order) { return :aside(mark_aside(order)) }
+  if not has_spare_bit<I>(order.size) { return :on_heap(mark_on_heap(order)) }
   mark_in_place(edit order)
   :in_place
 }
 
-// Checks a second list of the same size by clearing the mark that each of its indices names, so it
-// needs no marks of its own. Whether it passes or not, this gives back the borrowed bits.
+// Checks a second list of the same size by visiting the position that each of its indices names, so
+// it needs no marks of its own. Whether it passes or not, this gives back the borrowed bits.
 pub fn check_other<I: IndexWord>(take marks: TopBitMarks, edit order: [I], other: [I])
     fails Refusal {
   require other.size == order.size
@@ -60,7 +64,7 @@ pub fn check_other<I: IndexWord>(take marks: TopBitMarks, edit order: [I], other
 }
 
 fn mark_in_place<I: IndexWord>(edit order: [I]) fails Refusal {
-  require has_spare_bit(order)
+  require has_spare_bit<I>(order.size)
   claim never allocates
   claim succeeds == is_order(old order)
   claim if fails { identical(order, old order) } else { has_same_indices(order, old order) }
@@ -96,7 +100,7 @@ fn mark_in_place<I: IndexWord>(edit order: [I]) fails Refusal {
 inline fn mark<I: IndexWord>(edit order: [I], index: Int, at: Int) fails Refusal {
   entry = order[index]
   if entry.is_marked() {
-    unmark_all(edit order)
+    clear_in_place(edit order)
     fail :repeated(at)
   }
 
@@ -104,7 +108,7 @@ inline fn mark<I: IndexWord>(edit order: [I], index: Int, at: Int) fails Refusal
 }
 
 // Checks the list without writing to it, and returns a mark for each of its positions.
-pub fn mark_aside<I: IndexWord>(order: [I]) -> BitSet fails Refusal {
+pub fn mark_on_heap<I: IndexWord>(order: [I]) -> BitSet fails Refusal {
   claim succeeds == is_order(order)
   claim if succeeds {
     every at in 0..order.size { result.has(at) }

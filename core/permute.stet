@@ -44,7 +44,7 @@ inline fn fill<I: IndexWord>(
   edit marks: TopBitMarks,
   edit order: [I],
 ) -> Bool {
-  if marks is :aside(_) { return walk.fill(edit batch, edit marks, edit order) }
+  if marks is :on_heap(_) { return walk.fill(edit batch, edit marks, edit order) }
   var in_place = TopBitMarks.in_place
   has_more = walk.fill(edit batch, edit in_place, edit order)
   marks = in_place  // This changes nothing, but lets the proof follow the marks.

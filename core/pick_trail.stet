@@ -17,14 +17,15 @@ pub spec fn PickTrail.with_swap(self, a: Int, b: Int) -> PickTrail {
 }
 
 pub spec fn PickTrail.without_mark(self, at: Int) -> PickTrail {
-  if @is_marked(at) {
+  if @has(at) {
     PickTrail { ..self, marked: @marked.with_item_at(at, false) }
   } else {
     self
   }
 }
 
-pub spec fn PickTrail.is_marked(self, at: Int) -> Bool { 0 <= at < @marked.size and @marked[at] }
+// Whether a position is marked.
+pub spec fn PickTrail.has(self, at: Int) -> Bool { 0 <= at < @marked.size and @marked[at] }
 
 // The trail and a batch have gained the same swaps.
 pub spec fn PickTrail.extends(
@@ -88,7 +89,7 @@ pub spec fn PickTrail.is_on_cycles(self, start: Int, at: Int) -> Bool {
       if @marked[here] {
         here >= start
           and source(@swaps, here) == (if here == at { start } else { here })
-          and if row == start { @marked[at] } else { @is_marked(row) and row != at }
+          and if row == start { @marked[at] } else { @has(row) and row != at }
       } else {
         source(@swaps, here) == row
       }
@@ -112,11 +113,7 @@ pub spec fn PickTrail.is_going_back(self, start: Int, at: Int) -> Bool {
         here >= start and @is_waiting(row, start, at)
       } else {
         source(@swaps, row) == here
-          and if at == start {
-            not @is_marked(row)
-          } else {
-            row == at or not @is_marked(row) and row != start
-          }
+          and if at == start { not @has(row) } else { row == at or not @has(row) and row != start }
       }
     }
 }
@@ -126,7 +123,7 @@ pub spec fn PickTrail.is_going_back(self, start: Int, at: Int) -> Bool {
 spec fn PickTrail.is_waiting(self, here: Int, start: Int, at: Int) -> Bool {
   item = source(@swaps, here)
   if at != start and (here == start or here == at) { return here == start }
-  if here >= @picks.size or @is_marked(here) { return item == here }
+  if here >= @picks.size or @has(here) { return item == here }
   here < start and item >= @picks.size and head(@picks, item) == head(@picks, here)
 }
 
@@ -143,7 +140,7 @@ pub proof fn chains_begin(trail: PickTrail) {
 
 pub proof fn chain_goes_on(trail: PickTrail, start: Int, at: Int) {
   require trail.is_on_chains(start, at), 0 <= at < trail.picks.size, start < trail.picks.size
-  claim if trail.is_marked(at) {
+  claim if trail.has(at) {
     trail.is_on_chains(start + 1, start + 1)
   } else {
     next = trail.picks[at]
@@ -178,7 +175,7 @@ proof fn heads_share_marks(picks: [Int], marked: [Bool]) {
 
 pub proof fn cycle_goes_on(trail: PickTrail, start: Int, at: Int) {
   require trail.is_on_cycles(start, at), 0 <= at < trail.picks.size, start < trail.picks.size
-  claim if not trail.is_marked(at) {
+  claim if not trail.has(at) {
     trail.is_on_cycles(start + 1, start + 1)
   } else if trail.picks[at] == start {
     trail.without_mark(at).is_on_cycles(start + 1, start + 1)
@@ -201,7 +198,7 @@ pub proof fn way_back_begins(trail: PickTrail) {
 
 pub proof fn way_back_goes_on(trail: PickTrail, start: Int, at: Int) {
   require trail.is_going_back(start, at), 0 <= at < trail.picks.size, start < trail.picks.size
-  claim if not trail.is_marked(at) {
+  claim if not trail.has(at) {
     trail.is_going_back(start + 1, start + 1)
   } else if trail.picks[at] == start {
     trail.without_mark(at).is_going_back(start + 1, start + 1)

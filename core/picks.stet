@@ -29,11 +29,11 @@ fn check_repeats<I: IndexWord, M: PickMarks<I>>(take marks: M, edit picks: [I], 
   proved require is_ready(marks, picks, rows)
 
   mark_picked(edit marks, edit picks, rows)
-  marks.remove_all(edit picks)
+  marks.clear(edit picks)
 }
 
 // Looks for a repeat in picks that are in range. Good picks are left with a mark on each position
-// in the front whose row is picked, so the caller has to follow those, or else call `remove_all`.
+// in the front whose row is picked, so the caller has to visit those, or else call `clear`.
 // Any other list is left as it was.
 pub fn mark_picked<I: IndexWord, M: PickMarks<I>>(edit marks: M, edit picks: [I], rows: Size)
     fails Refusal {
@@ -64,11 +64,11 @@ pub fn mark_picked<I: IndexWord, M: PickMarks<I>>(edit marks: M, edit picks: [I]
     low = max(left.rows - picks.size, 0)
     left = mark_window(edit marks, edit picks, rows, low, left.picks, given)
     if low == 0 { break }  // The last window is the front, and keeps its marks.
-    marks.remove_all(edit picks)
+    marks.clear(edit picks)
   }
 
   if left.picks < picks.size {
-    marks.remove_all(edit picks)
+    marks.clear(edit picks)
     fail :repeated(left.picks)
   }
 }
@@ -102,7 +102,7 @@ fn mark_window<I: IndexWord, M: PickMarks<I>>(
     invariant has_window(marks, picks, named, low, at)
 
     row = marks.row_at(picks, at, rows)
-    if 0 <= row - low < picks.size and not marks.add(edit picks, row - low) {
+    if 0 <= row - low < picks.size and not marks.mark(edit picks, row - low) {
       return Unchecked { rows: rows_left, picks: at }
     }
 

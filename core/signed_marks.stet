@@ -5,9 +5,9 @@
 
 import bitset { BitSet }
 import ./index_word { IndexWord }
+import ./marks { Marks, room_for }
 import ./pick_marks { PickMarks }
 import ./stack_bits { StackBits }
-import ./top_bit_marks { room_for }
 
 pub type SignedMarks = in_place | on_stack(StackBits) | on_heap(BitSet)
 
@@ -22,7 +22,7 @@ pub fn SignedMarks.blank<I: IndexWord>(picks: [I], rows: Size) -> SignedMarks {
   if count <= stack_bits.capacity { :on_stack(StackBits()) } else { :on_heap(room_for(count)) }
 }
 
-pub SignedMarks is PickMarks {
+pub SignedMarks is Marks {
   spec fn has(self, picks: [I], at: Int) -> Bool {
     match self {
       :in_place => picks.get(at) is some(pick) and pick.is_flipped()
@@ -39,27 +39,7 @@ pub SignedMarks is PickMarks {
     if self is :in_place { picks[at].unflipped() } else { picks[at] }
   }
 
-  inline fn row_at(self, picks: [I], at: Int, rows: Size) -> Int {
-    (if self is :in_place { picks[at].unflipped() } else { picks[at] }).row(rows)
-  }
-
-  inline fn is_set(self, picks: [I], at: Int) -> Bool { @is_marked(picks, at) }
-
-  inline fn add(edit self, edit picks: [I], at: Int) -> Bool {
-    was_marked = @is_marked(picks, at)
-    @set(edit picks, at, true)
-    not was_marked
-  }
-
-  inline fn follow(edit self, edit picks: [I], at: Int, rows: Size) -> Int? {
-    if not @is_marked(picks, at) { return none }
-    @set(edit picks, at, false)
-    row = picks[at].row(rows)
-    picks.prefetch(row)
-    row
-  }
-
-  fn remove_all(edit self, edit picks: [I]) {
+  fn clear(edit self, edit picks: [I]) {
     match edit self {
       :in_place => for edit pick in picks { pick = pick.unflipped() }
       :on_stack(bits) => bits.clear_below(picks.size)
@@ -68,18 +48,38 @@ pub SignedMarks is PickMarks {
   }
 }
 
-inline fn SignedMarks.is_marked<I: IndexWord>(self, picks: [I], at: Int) -> Bool {
-  match self {
-    :in_place => picks[at].is_flipped()
-    :on_stack(bits) => bits.has(at)
-    :on_heap(bits) => bits.has(at)
+pub SignedMarks is PickMarks {
+  inline fn row_at(self, picks: [I], at: Int, rows: Size) -> Int {
+    (if self is :in_place { picks[at].unflipped() } else { picks[at] }).row(rows)
+  }
+
+  inline fn is_marked(self, picks: [I], at: Int) -> Bool {
+    match self {
+      :in_place => picks[at].is_flipped()
+      :on_stack(bits) => bits.has(at)
+      :on_heap(bits) => bits.has(at)
+    }
+  }
+
+  inline fn mark(edit self, edit picks: [I], at: Int) -> Bool {
+    was_marked = @is_marked(picks, at)
+    @set(edit picks, at, true)
+    not was_marked
+  }
+
+  inline fn visit(edit self, edit picks: [I], at: Int, rows: Size) -> Int? {
+    if not @is_marked(picks, at) { return none }
+    @set(edit picks, at, false)
+    row = picks[at].row(rows)
+    picks.prefetch(row)
+    row
   }
 }
 
-inline fn SignedMarks.set<I: IndexWord>(edit self, edit picks: [I], at: Int, is_set: Bool) {
+inline fn SignedMarks.set<I: IndexWord>(edit self, edit picks: [I], at: Int, is_marked: Bool) {
   match edit self {
-    :in_place => picks[at] = if is_set { picks[at].flipped() } else { picks[at].unflipped() }
-    :on_stack(bits) => bits.set(at, is_set)
-    :on_heap(bits) => if is_set { bits.add(at) } else { bits.remove(at) }
+    :in_place => picks[at] = if is_marked { picks[at].flipped() } else { picks[at].unflipped() }
+    :on_stack(bits) => bits.set(at, is_marked)
+    :on_heap(bits) => if is_marked { bits.add(at) } else { bits.remove(at) }
   }
 }

@@ -9,19 +9,19 @@ fn expect_plain_marks<I: IndexWord + Equal>(given: [I], rows: Size) {
       at = rng.below(given.size)
       value = Int.wrap(given[at].bits())
       row = if value < 0 { rows + value } else { value }
-      expect marks.is_set(picks, at) == flags[at] and marks.row_at(picks, at, rows) == row
+      expect marks.is_marked(picks, at) == flags[at] and marks.row_at(picks, at, rows) == row
 
       adds = rng.below(2) == 0
       if adds {
-        expect marks.add(edit picks, at) != flags[at]
+        expect marks.mark(edit picks, at) != flags[at]
       } else {
-        expect marks.follow(edit picks, at, rows) == if flags[at] { row } else { none }
+        expect marks.visit(edit picks, at, rows) == if flags[at] { row } else { none }
       }
 
       flags[at] = adds
     }
 
-    marks.remove_all(edit picks)
+    marks.clear(edit picks)
     flags = List.filled(given.size, false)
     expect picks == given
   }

@@ -16,15 +16,15 @@ pub inline fn StackBits.has(self, at: Int) -> Bool {
   0 <= at < capacity and ((@words[at / 64] >> (at % 64)) & 1) != 0
 }
 
-pub inline fn StackBits.set(edit self, at: Int, is_set: Bool) {
+pub inline fn StackBits.set(edit self, at: Int, is_included: Bool) {
   require 0 <= at < capacity
   claim every other: Int {
-    @has(other) == if other == at { is_set } else { (old self).has(other) }
+    @has(other) == if other == at { is_included } else { (old self).has(other) }
   }
 
   bit = u64(1) << (at % 64)
   edit word = @words[at / 64]
-  word = if is_set { word | bit } else { word & ~bit }
+  word = if is_included { word | bit } else { word & ~bit }
 }
 
 // Removes the positions below `end`, and may remove a few more.

@@ -54,7 +54,7 @@ inline fn step_for<I: IndexWord>(front: Int, row: Int, rows: Size) -> (I, I) {
   (I.from_bits(u64.wrap(front)), I.from_bits(u64.wrap(pick)))
 }
 
-// Checks an order and splits it. The order is only read, so this keeps its marks aside.
+// Checks an order and splits it. The order is only read, so this keeps its marks on the heap.
 pub fn Swaps.of(order: [I]) -> Swaps<I> fails Refusal {
   claim succeeds == is_order(order)
   claim if succeeds {

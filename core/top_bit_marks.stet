@@ -2,144 +2,110 @@
 
 import bitset { BitSet }
 import ./index_word { IndexWord }
+import ./marks { Marks, has_spare_bit, room_for }
+import ./pick_marks { PickMarks }
 import ./ranges { is_in_range }
 
-// Where an order's marks are.
-pub type TopBitMarks = in_place | aside(BitSet)
+pub type TopBitMarks = in_place | on_heap(BitSet)
 
-// Returns the index at a position and clears its mark, or returns none if it was visited before.
-// It also starts to load the entry that the index leads to.
-pub inline fn TopBitMarks.visit<I: IndexWord>(edit self, edit order: [I], at: Int) -> Int? {
-  claim (result is not none) == (old self).has(old order, at)
+pub TopBitMarks is Marks {
+  spec fn has(self, list: [I], at: Int) -> Bool {
+    if self is :on_heap(bits) {
+      bits.has(at)
+    } else {
+      list.get(at) is some(entry) and entry.is_marked()
+    }
+  }
+
+  spec fn is_on_heap(self) -> Bool { self is :on_heap(_) }
+
+  spec fn entry(self, list: [I], at: Int) -> I {
+    require 0 <= at < list.size
+
+    if self is :in_place { list[at].unmarked() } else { list[at] }
+  }
+
+  fn clear(edit self, edit list: [I]) {
+    if edit self is :on_heap(bits) { bits.clear() } else { clear_in_place(edit list) }
+  }
+}
+
+// Returns the index at a position and takes its mark off, or returns none if it has none. It also
+// starts to load the entry that the index leads to.
+pub inline fn TopBitMarks.visit<I: IndexWord>(edit self, edit list: [I], at: Int) -> Int? {
+  claim (result is not none) == (old self).has(old list, at)
   claim if result is some(index) {
-    0 <= at < order.size and index == (old self).entry(old order, at).bits()
+    0 <= at < list.size and index == (old self).entry(old list, at).bits()
   }
 
   claim (self is :in_place) == (old self is :in_place)
-  claim every other in 0..order.size {
-    @has(order, other) == (other != at and (old self).has(old order, other))
-      and identical(@entry(order, other), (old self).entry(old order, other))
+  claim every other in 0..list.size {
+    @has(list, other) == (other != at and (old self).has(old list, other))
+      and identical(@entry(list, other), (old self).entry(old list, other))
   }
 
-  if edit self is :aside(aside) { return visit_aside(order, edit aside, at) }
+  if edit self is :on_heap(bits) { return visit_on_heap(list, edit bits, at) }
 
-  entry = order[at]
+  entry = list[at]
   if not entry.is_marked() { return none }
-  order[at] = entry.unmarked()
-  order.prefetch(index_in(entry))
+  list[at] = entry.unmarked()
+  list.prefetch(index_in(entry))
   index_in(entry)
 }
 
-// Gives back the bits that are still borrowed.
-pub fn TopBitMarks.clear<I: IndexWord>(take self, edit order: [I]) {
-  claim every at in 0..order.size { identical(order[at], @entry(old order, at)) }
-
-  if self is :in_place { unmark_all(edit order) }
+// The half of `visit` that doesn't write to the list.
+pub inline fn visit_on_heap<I: IndexWord>(list: [I], edit bits: BitSet, at: Int) -> Int? {
+  if not bits.remove(at) { return none }
+  index = Int(list[at].bits())
+  list.prefetch(index)
+  index
 }
 
-// Marks for a list that has passed `check_index_range`, with none set yet.
-pub fn TopBitMarks.blank<I: IndexWord>(order: [I], rows: Size) -> TopBitMarks {
-  proved require is_in_range(order, rows)
-  claim result.hides(order, order) and result.has_none(order)
+pub fn clear_in_place<I: IndexWord>(edit list: [I]) {
+  claim has_same_indices(old list, list)
 
-  // The marks only go on the heap if the count of rows needs the top bit.
-  claim (result is :in_place) == (rows <= I.top_bit)
-
-  if u64(rows) <= I.top_bit { :in_place } else { :aside(room_for(min(order.size, rows))) }
+  for edit entry in list { entry = entry.unmarked() }
 }
-
-// The index at a position, whether it's marked or not.
-pub inline fn TopBitMarks.index_at<I: IndexWord>(self, order: [I], at: Int) -> Int {
-  claim 0 <= at < order.size and result == @entry(order, at).bits()
-
-  if self is :in_place { index_in(order[at]) } else { Int(order[at].bits()) }
-}
-
-pub inline fn TopBitMarks.is_set<I: IndexWord>(self, order: [I], at: Int) -> Bool {
-  if self is :aside(aside) { aside.has(at) } else { order[at].is_marked() }
-}
-
-// Marks a position, and returns false if it was marked already.
-pub inline fn TopBitMarks.add<I: IndexWord>(edit self, edit order: [I], at: Int) -> Bool {
-  claim result == not (old self).has(old order, at)
-  claim (self is :in_place) == (old self is :in_place)
-  claim every other in 0..order.size {
-    @has(order, other) == (other == at or (old self).has(old order, other))
-      and identical(@entry(order, other), (old self).entry(old order, other))
-  }
-
-  if edit self is :aside(aside) { return aside.add(at) }
-
-  entry = order[at]
-  order[at] = entry.marked()
-  not entry.is_marked()
-}
-
-// Like `clear`, but the marks can be used again.
-pub fn TopBitMarks.remove_all<I: IndexWord>(edit self, edit order: [I]) {
-  claim (self is :in_place) == (old self is :in_place) and @has_none(order)
-  claim every at in 0..order.size {
-    identical(@entry(order, at), (old self).entry(old order, at))
-  }
-
-  if edit self is :aside(aside) { aside.clear() } else { unmark_all(edit order) }
-}
-
-pub fn has_spare_bit<I: IndexWord>(order: [I]) -> Bool { u64(order.size) <= I.top_bit }
 
 // The index in an entry whose top bit is borrowed.
 pub fn index_in<I: IndexWord>(entry: I) -> Int { Int(entry.unmarked().bits()) }
 
-pub fn unmark_all<I: IndexWord>(edit order: [I]) {
-  claim has_same_indices(old order, order)
-
-  for edit entry in order { entry = entry.unmarked() }
+// Clearing the top bits would give back the list that was given.
+pub spec fn has_same_indices<I: IndexWord>(list: [I], given: [I]) -> Bool {
+  list.size == given.size and every at in 0..list.size { identical(list[at].unmarked(), given[at]) }
 }
 
-// An empty set that won't have to grow.
-pub fn room_for(size: Size) -> BitSet { BitSet.of_words(List.filled(size.ceil_div(64), u64(0))) }
+// Only picks use the rest. An order gets its marks from `mark_order`, in orders.stet.
 
-// Like TopBitMarks.visit, for the marks from mark_aside.
-pub inline fn visit_aside<I: IndexWord>(order: [I], edit marks: BitSet, at: Int) -> Int? {
-  if not marks.remove(at) { return none }
-  index = Int(order[at].bits())
-  order.prefetch(index)
-  index
+// Marks for picks that are in range and not negative, with none set yet.
+pub fn TopBitMarks.blank<I: IndexWord>(picks: [I], rows: Size) -> TopBitMarks {
+  proved require is_in_range(picks, rows)
+  claim result.hides(picks, picks) and result.has_none(picks)
+
+  // The marks only go on the heap if the count of rows needs the top bit.
+  claim (result is :in_place) == (rows <= I.top_bit)
+
+  if has_spare_bit<I>(rows) { :in_place } else { :on_heap(room_for(min(picks.size, rows))) }
 }
 
-// The claims above are written in these terms.
-
-// Whether a position is marked, and so has yet to be visited.
-pub spec fn TopBitMarks.has<I: IndexWord>(self, order: [I], at: Int) -> Bool {
-  if self is :aside(aside) {
-    aside.has(at)
-  } else {
-    order.get(at) is some(entry) and entry.is_marked()
+pub TopBitMarks is PickMarks {
+  inline fn row_at(self, picks: [I], at: Int, _rows: Size) -> Int {
+    if self is :in_place { index_in(picks[at]) } else { Int(picks[at].bits()) }
   }
-}
 
-pub spec fn TopBitMarks.has_all<I: IndexWord>(self, order: [I]) -> Bool {
-  every at in 0..order.size { @has(order, at) }
-}
+  inline fn is_marked(self, picks: [I], at: Int) -> Bool {
+    if self is :on_heap(bits) { bits.has(at) } else { picks[at].is_marked() }
+  }
 
-pub spec fn TopBitMarks.has_none<I: IndexWord>(self, order: [I]) -> Bool {
-  every at in 0..order.size { not @has(order, at) }
-}
+  inline fn mark(edit self, edit picks: [I], at: Int) -> Bool {
+    if edit self is :on_heap(bits) { return bits.add(at) }
 
-// What's at a position, apart from its mark.
-pub spec fn TopBitMarks.entry<I: IndexWord>(self, order: [I], at: Int) -> I {
-  require 0 <= at < order.size
+    entry = picks[at]
+    picks[at] = entry.marked()
+    not entry.is_marked()
+  }
 
-  if self is :in_place { order[at].unmarked() } else { order[at] }
-}
-
-// Apart from these marks, the order is the list that was given.
-pub spec fn TopBitMarks.hides<I: IndexWord>(self, order: [I], given: [I]) -> Bool {
-  order.size == given.size and every at in 0..order.size { identical(@entry(order, at), given[at]) }
-}
-
-// Clearing the marks would give back the list that was given.
-pub spec fn has_same_indices<I: IndexWord>(order: [I], given: [I]) -> Bool {
-  order.size == given.size
-    and every at in 0..order.size { identical(order[at].unmarked(), given[at]) }
+  inline fn visit(edit self, edit picks: [I], at: Int, _rows: Size) -> Int? {
+    @visit(edit picks, at)
+  }
 }

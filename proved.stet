@@ -211,7 +211,7 @@ spec fn after_links(picks: [Int], at: Int, steps: Int) -> Int {
 }
 
 proof fn links_lead_from_heads(picks: [Int], rows: Int) {
-  require padding.are_different(picks, rows), picks.size <= rows
+  require padding.are_distinct_in_range(picks, rows), picks.size <= rows
   claim every row in 0..picks.size {
     every steps in 0..=picks.size {
       place = after_links(picks, row, steps)

@@ -19,7 +19,8 @@ import ./core/mover
 import ./core/orders { check_order, is_order, names_every_position }
 import ./core/padding { is_picked }
 import ./core/permute { is_gathered, items_land, picked_items_land }
-import ./core/picks { are_picks, check_all }
+import ./core/pick_calls
+import ./core/picks { are_picks }
 import ./core/ranges { rows_of }
 import ./core/refusal
 import ./core/swap_lists { is_swapped, swaps_chain }
@@ -82,7 +83,7 @@ pub fn apply<I: IndexWord, T: Any>(edit order: [I], edit items: [T]) fails Refus
 pub fn apply_all<I: IndexWord>(edit order: [I], arrays: fn(edit Mover)) fails Refusal {
   claim identical(order, old order)
 
-  permute.arrays(edit order, :forward, arrays)
+  permute.by_order(edit order, :forward, arrays)
 }
 
 // Reverses `apply`, so that the item at position i goes to `order[i]`.
@@ -111,7 +112,7 @@ pub fn undo<I: IndexWord, T: Any>(edit order: [I], edit items: [T]) fails Refusa
 pub fn undo_all<I: IndexWord>(edit order: [I], arrays: fn(edit Mover)) fails Refusal {
   claim identical(order, old order)
 
-  permute.arrays(edit order, :backward, arrays)
+  permute.by_order(edit order, :backward, arrays)
 }
 
 // Changes the order into its inverse, so that applying it does what undoing it did.
@@ -147,7 +148,7 @@ pub fn check_picks<I: IndexWord>(edit picks: [I], rows: Size) fails Refusal {
   claim succeeds == are_picks(old picks, rows)
   claim identical(picks, old picks)
 
-  check_all(edit picks, rows)
+  pick_calls.check(edit picks, rows)
 }
 
 // Brings the picked items to the front of one array, so that position i gets the item that was at
@@ -180,7 +181,7 @@ pub fn apply_picks_all<I: IndexWord>(edit picks: [I], rows: Size, arrays: fn(edi
     fails Refusal {
   claim identical(picks, old picks)
 
-  permute.picked_rows(edit picks, rows, :forward, arrays)
+  pick_calls.move_arrays(edit picks, rows, :forward, arrays)
 }
 
 // Reverses `apply_picks`, so the array still has to have all of its rows.
@@ -211,5 +212,5 @@ pub fn undo_picks_all<I: IndexWord>(edit picks: [I], rows: Size, arrays: fn(edit
     fails Refusal {
   claim identical(picks, old picks)
 
-  permute.picked_rows(edit picks, rows, :backward, arrays)
+  pick_calls.move_arrays(edit picks, rows, :backward, arrays)
 }

@@ -12,7 +12,7 @@
 import ./batch { Batch }
 import ./cycles { Direction, moves_by }
 import ./index_word { IndexWord, row_of }
-import ./padding { are_different, padded }
+import ./padding { are_distinct_in_range, padded }
 import ./pick_marks { PickMarks }
 import ./pick_trail { PickTrail }
 
@@ -43,7 +43,7 @@ pub fn PickWalk.new<I: IndexWord, M: PickMarks<I>>(
   rows: Size,
   direction: Direction,
 ) -> PickWalk {
-  proved require are_different(given, rows)
+  proved require are_distinct_in_range(given, rows)
     and given.size <= rows
     and has_picks(marks, picks, given, rows)
   proved require every at in 0..picks.size { marks.has(picks, at) == given.has(at) }

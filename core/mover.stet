@@ -167,6 +167,11 @@ fn Mover.measure(edit self, size: Size) {
   @arrays_measured += 1
 }
 
+// A Mover for a closure that names no arrays, and only reads each batch.
+internal inline fn Mover.without_arrays(size: Size) -> Mover {
+  Mover { size, batch: Batch() }  // Left to its default, the batch is copied in, which is slower.
+}
+
 // Fails if the closure makes a second call, or names an array of another size.
 internal fn Mover.checked(size: Size, arrays: fn(edit Mover)) -> Mover fails Refusal {
   var mover = Mover { size }

@@ -28,14 +28,14 @@ pub spec fn head(picks: [Int], at: Int) -> Int {
   if head(before, at) == row { head(before, before.size) } else { head(before, at) }
 }
 
-pub spec fn are_different(picks: [Int], rows: Int) -> Bool {
+pub spec fn are_distinct_in_range(picks: [Int], rows: Int) -> Bool {
   (every row in picks { 0 <= row < rows }) and every j in 0..picks.size {
     every i in 0..j { picks[i] != picks[j] }
   }
 }
 
 pub proof fn links_keep_heads(picks: [Int], rows: Int) {
-  require are_different(picks, rows)
+  require are_distinct_in_range(picks, rows)
   claim every at, row in picks { head(picks, row) == head(picks, at) }
 
   if picks.size > 0 { links_keep_heads(picks[..picks.size - 1], rows) }
@@ -43,7 +43,7 @@ pub proof fn links_keep_heads(picks: [Int], rows: Int) {
 
 // Each position beyond the front ends a chain of its own.
 pub proof fn ends_have_own_heads(picks: [Int], rows: Int) {
-  require are_different(picks, rows)
+  require are_distinct_in_range(picks, rows)
   claim every end in picks.size..rows { not picks.has(head(picks, end)) }
   claim every j in picks.size..rows {
     every i in picks.size..j { head(picks, i) != head(picks, j) }
@@ -54,8 +54,8 @@ pub proof fn ends_have_own_heads(picks: [Int], rows: Int) {
 
 // No row is left out of the padded order, and none is there twice.
 pub proof fn padding_is_order(picks: [Int], rows: Int) {
-  require are_different(picks, rows), picks.size <= rows
-  claim are_different(padded(picks, rows), rows)
+  require are_distinct_in_range(picks, rows), picks.size <= rows
+  claim are_distinct_in_range(padded(picks, rows), rows)
   claim every row in 0..rows { padded(picks, rows).has(row) }
 
   ends_have_own_heads(picks, rows)

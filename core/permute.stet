@@ -1,22 +1,17 @@
-// Checks an order or picks, and the caller's arrays, and then moves the arrays as the list says.
+// Checks an order and the caller's arrays, and then moves the arrays as the order says.
 
 import ./batch { Batch }
-import ./chains { PickWalk }
 import ./cycles { Direction, Walk, moves_by }
 import ./index_word { IndexWord }
 import ./mover { Mover }
 import ./orders { indices, is_order, mark_order }
 import ./padding { is_picked, padded }
-import ./pick_marks { PickMarks }
-import ./picks { front_fits, is_ready, mark_picked }
-import ./ranges { check_pick_range, rows_of }
 import ./refusal { Refusal }
-import ./signed_marks { SignedMarks }
 import ./swap_lists { is_swapped, reversal_is_inverse }
 import ./top_bit_marks { TopBitMarks }
 import ./walkers
 
-pub fn arrays<I: IndexWord>(edit order: [I], direction: Direction, each_array: fn(edit Mover))
+pub fn by_order<I: IndexWord>(edit order: [I], direction: Direction, each_array: fn(edit Mover))
     fails Refusal {
   claim identical(order, old order)
 
@@ -49,63 +44,6 @@ inline fn fill<I: IndexWord>(
   has_more = walk.fill(edit batch, edit in_place, edit order)
   marks = in_place  // This changes nothing, but lets the proof follow the marks.
   has_more
-}
-
-// Like `arrays`, for picks.
-pub fn picked_rows<I: IndexWord>(
-  edit picks: [I],
-  rows: Size,
-  direction: Direction,
-  each_array: fn(edit Mover),
-) fails Refusal {
-  claim identical(picks, old picks)
-
-  var mover = Mover.checked(rows, each_array)
-  match check_pick_range(picks, rows) {
-    :none_negative => move_picked(
-      TopBitMarks.blank(picks, rows),
-      edit picks,
-      rows,
-      direction,
-      edit mover,
-      each_array,
-    )
-    :some_negative => move_picked(
-      SignedMarks.blank(picks, rows),
-      edit picks,
-      rows,
-      direction,
-      edit mover,
-      each_array,
-    )
-  }
-}
-
-fn move_picked<I: IndexWord, M: PickMarks<I>>(
-  take marks: M,
-  edit picks: [I],
-  rows: Size,
-  direction: Direction,
-  edit mover: Mover,
-  each_array: fn(edit Mover),
-) fails Refusal {
-  proved require is_ready(marks, picks, rows) and mover.earlier.is_empty()
-  claim identical(picks, old picks)
-
-  given: ProofOnly<List<Int>> = proof_only(rows_of(picks, rows))
-  mark_picked(edit marks, edit picks, rows)
-  proof front_fits(old picks, rows)
-  var walk = PickWalk(edit marks, edit picks, given, rows, direction)
-  while walk.fill(edit mover.batch, edit marks, edit picks) {
-    invariant walk.is_under_way(marks, picks, given, rows, direction)
-      and mover.earlier == walk.trail.swaps
-    invariant marks.hides(picks, old picks)
-
-    mover.flush(each_array)
-  }
-
-  // The closure has been given swaps that do the picks.
-  prove moves_by(mover.earlier, padded(given, rows), direction)
 }
 
 // Each item of `after` is the item of `before` that the order names for its position.

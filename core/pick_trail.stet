@@ -1,7 +1,7 @@
 // What's true between the steps of a walk over picks, in each of its passes. Nothing here runs.
 
 import ./cycles { Direction, moves_by }
-import ./padding { are_different, ends_have_own_heads, head, links_keep_heads, padded }
+import ./padding { are_distinct_in_range, ends_have_own_heads, head, links_keep_heads, padded }
 import ./swap_lists { is_direct, source }
 
 // What a walk has done so far, and which positions in the front are marked.
@@ -44,7 +44,7 @@ spec fn joins_picks(swaps: [(Int, Int)], picks: [Int]) -> Bool {
 
 // This holds in every pass.
 pub spec fn PickTrail.is_sound(self, start: Int, at: Int) -> Bool {
-  are_different(@picks, @rows)
+  are_distinct_in_range(@picks, @rows)
     and @picks.size <= @rows
     and @marked.size == @picks.size
     and joins_picks(@swaps, @picks)

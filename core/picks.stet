@@ -6,31 +6,10 @@
 // windows, so a few picks take a few passes, however many rows there are.
 
 import ./index_word { IndexWord }
-import ./padding { are_different }
+import ./padding { are_distinct_in_range }
 import ./pick_marks { PickMarks }
-import ./ranges { are_rows, check_pick_range, rows_of }
+import ./ranges { are_rows, rows_of }
 import ./refusal { Refusal }
-import ./signed_marks { SignedMarks }
-import ./top_bit_marks { TopBitMarks }
-
-// Fails unless the picks name different rows of the table.
-pub fn check_all<I: IndexWord>(edit picks: [I], rows: Size) fails Refusal {
-  claim succeeds == are_picks(old picks, rows)
-  claim identical(picks, old picks)
-
-  match check_pick_range(picks, rows) {
-    :none_negative => check_repeats(TopBitMarks.blank(picks, rows), edit picks, rows)
-    :some_negative => check_repeats(SignedMarks.blank(picks, rows), edit picks, rows)
-  }
-}
-
-fn check_repeats<I: IndexWord, M: PickMarks<I>>(take marks: M, edit picks: [I], rows: Size)
-    fails Refusal {
-  proved require is_ready(marks, picks, rows)
-
-  mark_picked(edit marks, edit picks, rows)
-  marks.clear(edit picks)
-}
 
 // Looks for a repeat in picks that are in range. Good picks are left with a mark on each position
 // in the front whose row is picked, so the caller has to visit those, or else call `clear`.
@@ -56,7 +35,7 @@ pub fn mark_picked<I: IndexWord, M: PickMarks<I>>(edit marks: M, edit picks: [I]
     invariant marks.is_on_heap() == (old marks).is_on_heap()
 
     // Only a repeat cuts the picks short.
-    invariant left.picks == picks.size or not are_different(named, rows)
+    invariant left.picks == picks.size or not are_distinct_in_range(named, rows)
 
     // Any earlier repeat is in the rows that are left.
     invariant repeats_are_below(named, left.picks, left.rows)
@@ -93,7 +72,7 @@ fn mark_window<I: IndexWord, M: PickMarks<I>>(
   proved require repeats_are_below(rows_of(given, rows), count, low + picks.size)
   claim marks.hides(picks, given) and marks.is_on_heap() == (old marks).is_on_heap()
   claim 0 <= result.picks <= count and has_window(marks, picks, named, low, result.picks)
-  claim result.picks == count or not are_different(named, rows)
+  claim result.picks == count or not are_distinct_in_range(named, rows)
   claim repeats_are_below(named, result.picks, result.rows) and result.rows <= max(low, 0)
 
   var rows_left = 0
@@ -116,7 +95,7 @@ fn mark_window<I: IndexWord, M: PickMarks<I>>(
 
 // No pick is out of range, and no two name the same row.
 pub spec fn are_picks<I: IndexWord>(picks: [I], rows: Int) -> Bool {
-  are_different(rows_of(picks, rows), rows)
+  are_distinct_in_range(rows_of(picks, rows), rows)
 }
 
 // The picks are in range, and no mark is set yet.

@@ -1,20 +1,17 @@
 // An order or picks that have been split into swaps once, to be used many times.
 
 import ./batch { Batch }
-import ./chains { PickWalk }
 import ./cycles { Walk, moves_by }
 import ./index_word { IndexWord, row_of }
 import ./links { ReadOnly }
 import ./mover { Mover }
 import ./orders { holds_every_position, indices, is_order }
 import ./padding { padded }
-import ./pick_marks { PickMarks }
-import ./picks { are_picks, front_fits, is_ready, mark_picked }
-import ./ranges { check_pick_range, rows_of }
+import ./pick_calls
+import ./picks { are_picks, front_fits }
+import ./ranges { rows_of }
 import ./refusal { Refusal }
-import ./signed_marks { SignedMarks }
 import ./swap_lists { is_swapped, is_within, reversal_undoes, swaps_chain }
-import ./top_bit_marks { TopBitMarks }
 import ./walkers
 
 // The fewest swaps that do what an order or picks do. Using them needs no marks and no second check
@@ -90,34 +87,20 @@ pub fn Swaps.of_picks(picks: [I], rows: Size) -> Swaps<I> fails Refusal {
       and moves_by(positions(result.steps, rows), padded(rows_of(picks, rows), rows), :forward)
   }
 
-  match check_pick_range(picks, rows) {
-    :none_negative => split_picks(TopBitMarks.blank(picks, rows), picks, rows)
-    :some_negative => split_picks(SignedMarks.blank(picks, rows), picks, rows)
-  }
-}
-
-fn split_picks<I: IndexWord, M: PickMarks<I>>(take marks: M, picks: [I], rows: Size) -> Swaps<I>
-    fails Refusal {
-  proved require is_ready(marks, picks, rows)
-  claim succeeds == are_picks(picks, rows)
-  claim if succeeds {
-    result.size == rows
-      and moves_by(positions(result.steps, rows), padded(rows_of(picks, rows), rows), :forward)
+  proof if are_picks(picks, rows) {
+    front_fits(picks, rows)
+    steps_fit(picks, rows)
   }
 
-  given: ProofOnly<List<Int>> = proof_only(rows_of(picks, rows))
-  var lent = copy picks
-  mark_picked(edit marks, edit lent, rows)
-  proof front_fits(picks, rows)
-  proof steps_fit(picks, rows)
-  var walk = PickWalk(edit marks, edit lent, given, rows, :forward)
-  var batch = Batch(), steps = List<(I, I)>()
-  while walk.fill(edit batch, edit marks, edit lent) {
-    invariant walk.is_under_way(marks, lent, given, rows, :forward)
-    invariant positions(steps, rows) == walk.trail.swaps
+  var steps = List<(I, I)>()
+  spec var made: [(Int, Int)] = []
+  pick_calls.split(picks, rows, (edit mover) => {
+    invariant positions(steps, rows) == made
 
-    add_steps(edit steps, batch.swaps(), rows)
-  }
+    prove made == mover.earlier
+    add_steps(edit steps, mover.batch.swaps(), rows)
+    spec made = made + mover.swaps()
+  })
 
   Swaps { size: rows, steps }
 }
@@ -200,11 +183,11 @@ pub fn Swaps.undo_all(self, arrays: fn(edit Mover)) fails Refusal {
 }
 
 fn add_steps<I: IndexWord>(edit steps: List<(I, I)>, swaps: [(Int, Int)], rows: Size) {
-  proved require every (a, b) in swaps {
+  spec fit = every (a, b) in swaps {
     0 <= a < rows and 0 <= b < rows and holds_front<I>(a) and holds_row<I>(b, rows)
   }
 
-  claim positions(steps, rows) == positions(old steps, rows) + swaps
+  claim if fit { positions(steps, rows) == positions(old steps, rows) + swaps }
 
   done = steps.size
   steps.grow_by(swaps.size, (I.from_bits(0), I.from_bits(0)))

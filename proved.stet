@@ -516,8 +516,8 @@ fn place_picked_rows<I: IndexWord>(
     spec made = made + arrays.swaps()
   })
 
-  proof picked_items_land(names, given_names, made, chosen, call.direction)
-  proof picked_items_land(prices, given_prices, made, chosen, call.direction)
+  proof picked_items_land(names, given_names, made, chosen, rows, call.direction)
+  proof picked_items_land(prices, given_prices, made, chosen, rows, call.direction)
 }
 
 // Each array that's named in one call gets the batch's swaps once, just as `move` would give it.

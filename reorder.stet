@@ -16,6 +16,7 @@ pub module
 import ./core/algebra
 import ./core/index_word
 import ./core/mover
+import ./core/one_array { move_one }
 import ./core/orders { check_order, is_order, names_every_position }
 import ./core/padding { is_picked }
 import ./core/permute { is_gathered, items_land, picked_items_land }
@@ -23,7 +24,6 @@ import ./core/pick_calls
 import ./core/picks { are_picks }
 import ./core/ranges { rows_of }
 import ./core/refusal
-import ./core/swap_lists { is_swapped, swaps_chain }
 import ./core/swaps
 import ./core/walkers
 
@@ -51,21 +51,8 @@ pub fn apply<I: IndexWord, T: Any>(edit order: [I], edit items: [T]) fails Refus
   claim if fails { identical(items, old items) }
   claim if succeeds { is_gathered(items, old items, order) }
 
-  // The closure's invariant can't name the Mover, so the proof keeps its own list of the swaps that
-  // have been made, and shows that it's the same as the Mover's.
-  spec given = items
-  spec var made: [(Int, Int)] = []
-  apply_all(edit order, (edit arrays) => {
-    invariant is_swapped(items, given, made)
-
-    prove made == arrays.earlier
-    spec before = items
-    arrays.move(edit items)
-    proof swaps_chain(given, made, before, arrays.swaps(), items)
-    spec made = made + arrays.swaps()
-  })
-
-  proof items_land(items, given, made, order, :forward)
+  made = move_one(edit items, arrays => permute.by_order(edit order, :forward, arrays))
+  proof items_land(items, old items, made, order, :forward)
 }
 
 // Reorders several arrays together. They're all measured before any of them changes.
@@ -93,19 +80,8 @@ pub fn undo<I: IndexWord, T: Any>(edit order: [I], edit items: [T]) fails Refusa
   claim if fails { identical(items, old items) }
   claim if succeeds { is_gathered(old items, items, order) }
 
-  spec given = items
-  spec var made: [(Int, Int)] = []
-  undo_all(edit order, (edit arrays) => {
-    invariant is_swapped(items, given, made)
-
-    prove made == arrays.earlier
-    spec before = items
-    arrays.move(edit items)
-    proof swaps_chain(given, made, before, arrays.swaps(), items)
-    spec made = made + arrays.swaps()
-  })
-
-  proof items_land(items, given, made, order, :backward)
+  made = move_one(edit items, arrays => permute.by_order(edit order, :backward, arrays))
+  proof items_land(items, old items, made, order, :backward)
 }
 
 // Reverses `apply_all`, and takes the same kind of closure.
@@ -161,19 +137,8 @@ pub fn apply_picks<I: IndexWord, T: Any>(edit picks: [I], rows: Size, edit items
   claim if fails { identical(items, old items) }
   claim if succeeds { is_picked(items, old items, rows_of(picks, rows)) }
 
-  spec given = items
-  spec var made: [(Int, Int)] = []
-  apply_picks_all(edit picks, rows, (edit arrays) => {
-    invariant is_swapped(items, given, made)
-
-    prove made == arrays.earlier
-    spec before = items
-    arrays.move(edit items)
-    proof swaps_chain(given, made, before, arrays.swaps(), items)
-    spec made = made + arrays.swaps()
-  })
-
-  proof picked_items_land(items, given, made, rows_of(picks, rows), :forward)
+  made = move_one(edit items, arrays => pick_calls.move_arrays(edit picks, rows, :forward, arrays))
+  proof picked_items_land(items, old items, made, rows_of(picks, rows), rows, :forward)
 }
 
 // Does that to several arrays together, and takes the same kind of closure as `apply_all`.
@@ -192,19 +157,8 @@ pub fn undo_picks<I: IndexWord, T: Any>(edit picks: [I], rows: Size, edit items:
   claim if fails { identical(items, old items) }
   claim if succeeds { is_picked(old items, items, rows_of(picks, rows)) }
 
-  spec given = items
-  spec var made: [(Int, Int)] = []
-  undo_picks_all(edit picks, rows, (edit arrays) => {
-    invariant is_swapped(items, given, made)
-
-    prove made == arrays.earlier
-    spec before = items
-    arrays.move(edit items)
-    proof swaps_chain(given, made, before, arrays.swaps(), items)
-    spec made = made + arrays.swaps()
-  })
-
-  proof picked_items_land(items, given, made, rows_of(picks, rows), :backward)
+  made = move_one(edit items, arrays => pick_calls.move_arrays(edit picks, rows, :backward, arrays))
+  proof picked_items_land(items, old items, made, rows_of(picks, rows), rows, :backward)
 }
 
 // Reverses `apply_picks_all`, and takes the same kind of closure.

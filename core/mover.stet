@@ -11,14 +11,17 @@ import ./batch { Batch }
 import ./refusal { Refusal, WrongSize }
 import ./swap_lists { is_swapped }
 
+// The swaps that a closure has been given. Only proofs keep them, so they take no memory.
+pub type History = ProofOnly<List<(Int, Int)>>
+
 // Moves the items of each array that it's given. It can't be copied, since an array that was given
 // to a copy would be neither measured nor counted.
 pub unique type Mover {
   // The size that every array must have.
   size: Size,
-  internal batch: Batch = Batch(),
+  internal batch: Batch,
   // The swaps of the batches before this one, for proofs about a closure. See proved.stet.
-  pub readonly earlier: ProofOnly<List<(Int, Int)>> = proof_only([]),
+  pub readonly earlier: History = proof_only([]),
   // How many arrays this call of the closure has named so far.
   arrays_named: Int = 0,
   // Whether the closure, or the part of it that's running, has made its one call.
@@ -167,14 +170,12 @@ fn Mover.measure(edit self, size: Size) {
   @arrays_measured += 1
 }
 
-// A Mover for a closure that names no arrays, and only reads each batch.
-internal inline fn Mover.without_arrays(size: Size) -> Mover {
-  Mover { size, batch: Batch() }  // Left to its default, the batch is copied in, which is slower.
-}
+// A Mover that has measured no arrays. Giving `batch` a default instead would make this slower.
+internal inline fn Mover.new(size: Size) -> Mover { Mover { size, batch: Batch() } }
 
 // Fails if the closure makes a second call, or names an array of another size.
 internal fn Mover.checked(size: Size, arrays: fn(edit Mover)) -> Mover fails Refusal {
-  var mover = Mover { size }
+  var mover = Mover(size)
   arrays(edit mover)
   if mover.refusal is some(refusal) { fail refusal }
 
@@ -192,7 +193,7 @@ internal inline fn Mover.swap(edit self, a: Int, b: Int, arrays: fn(edit Mover))
 
 internal fn Mover.flush(edit self, arrays: fn(edit Mover)) {
   if @batch.is_empty() { return }
-  so_far: ProofOnly<List<(Int, Int)>> = proof_only(@earlier + @swaps())
+  so_far: History = proof_only(@earlier + @swaps())
   @arrays_named = 0
   @has_called = false
   arrays(edit self)

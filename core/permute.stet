@@ -3,7 +3,7 @@
 import ./batch { Batch }
 import ./cycles { Direction, Walk, moves_by }
 import ./index_word { IndexWord }
-import ./mover { Mover }
+import ./mover { History, Mover }
 import ./orders { indices, is_order, mark_order }
 import ./padding { is_picked, padded }
 import ./refusal { Refusal }
@@ -11,9 +11,14 @@ import ./swap_lists { is_swapped, reversal_is_inverse }
 import ./top_bit_marks { TopBitMarks }
 import ./walkers
 
-pub fn by_order<I: IndexWord>(edit order: [I], direction: Direction, each_array: fn(edit Mover))
-    fails Refusal {
+// Returns the swaps that it made, for proofs.
+pub fn by_order<I: IndexWord>(
+  edit order: [I],
+  direction: Direction,
+  each_array: fn(edit Mover),
+) -> ignorable History fails Refusal {
   claim identical(order, old order)
+  claim if succeeds { moves_by(result, indices(order), direction) }
 
   // The arrays are measured first, since nothing may fail while the order is marked.
   var mover = Mover.checked(order.size, each_array)
@@ -27,8 +32,7 @@ pub fn by_order<I: IndexWord>(edit order: [I], direction: Direction, each_array:
     mover.flush(each_array)
   }
 
-  // The closure has been given swaps that do the order.
-  prove moves_by(mover.earlier, given, direction)
+  mover.earlier
 }
 
 // The usual kind of marks gets its own copy of the walk, which then needn't ask at every step. That
@@ -75,9 +79,11 @@ pub proof fn picked_items_land<T: Exact>(
   given: [T],
   swaps: [(Int, Int)],
   picks: [Int],
+  rows: Int,
   direction: Direction,
 ) {
-  require is_swapped(items, given, swaps), moves_by(swaps, padded(picks, given.size), direction)
+  require given.size == rows
+  require is_swapped(items, given, swaps), moves_by(swaps, padded(picks, rows), direction)
   claim match direction {
     :forward => is_picked(items, given, picks)
     :backward => is_picked(given, items, picks)

@@ -4,14 +4,15 @@ import ./batch { Batch }
 import ./cycles { Walk, moves_by }
 import ./index_word { IndexWord, row_of }
 import ./links { ReadOnly }
-import ./mover { Mover }
+import ./mover { History, Mover }
+import ./one_array { move_one }
 import ./orders { holds_every_position, indices, is_order }
 import ./padding { padded }
 import ./pick_calls
 import ./picks { are_picks, front_fits }
 import ./ranges { rows_of }
 import ./refusal { Refusal }
-import ./swap_lists { is_swapped, is_within, reversal_undoes, swaps_chain }
+import ./swap_lists { is_swapped, is_within, reversal_undoes }
 import ./walkers
 
 // The fewest swaps that do what an order or picks do. Using them needs no marks and no second check
@@ -114,34 +115,11 @@ pub fn Swaps.apply<I: IndexWord, T: Any>(self, edit items: [T]) fails Refusal {
     identical(items, old items)
   }
 
-  spec given = items
-  spec var made: [(Int, Int)] = []
-  @apply_all((edit arrays) => {
-    invariant is_swapped(items, given, made)
-
-    prove made == arrays.earlier
-    spec before = items
-    arrays.move(edit items)
-    proof swaps_chain(given, made, before, arrays.swaps(), items)
-    spec made = made + arrays.swaps()
-  })
-
-  prove made == positions(@steps, @size)
+  move_one(edit items, arrays => @play_forward(arrays))
 }
 
 // Does that to several arrays together, and takes the same kind of closure as `reorder.apply_all`.
-pub fn Swaps.apply_all(self, arrays: fn(edit Mover)) fails Refusal {
-  var mover = Mover.checked(@size, arrays)
-  for done, step in @steps {
-    invariant mover.earlier + mover.swaps() == positions(@steps, @size)[..done]
-
-    (a, b) = @positions_of(step)
-    mover.swap(a, b, arrays)
-  }
-
-  mover.flush(arrays)
-  prove mover.earlier == positions(@steps, @size)
-}
+pub fn Swaps.apply_all(self, arrays: fn(edit Mover)) fails Refusal { @play_forward(arrays) }
 
 // Reverses `apply`.
 pub fn Swaps.undo<I: IndexWord, T: Any>(self, edit items: [T]) fails Refusal {
@@ -152,24 +130,32 @@ pub fn Swaps.undo<I: IndexWord, T: Any>(self, edit items: [T]) fails Refusal {
     identical(items, old items)
   }
 
-  spec given = items
-  spec var made: [(Int, Int)] = []
-  @undo_all((edit arrays) => {
-    invariant is_swapped(items, given, made)
-
-    prove made == arrays.earlier
-    spec before = items
-    arrays.move(edit items)
-    proof swaps_chain(given, made, before, arrays.swaps(), items)
-    spec made = made + arrays.swaps()
-  })
-
-  prove made == positions(@steps, @size).reversed()
-  proof reversal_undoes(items, given, positions(@steps, @size))
+  move_one(edit items, arrays => @play_backward(arrays))
+  proof reversal_undoes(items, old items, positions(@steps, @size))
 }
 
 // Reverses `apply_all`, and takes the same kind of closure.
-pub fn Swaps.undo_all(self, arrays: fn(edit Mover)) fails Refusal {
+pub fn Swaps.undo_all(self, arrays: fn(edit Mover)) fails Refusal { @play_backward(arrays) }
+
+// These two return the swaps that they made, for proofs.
+fn Swaps.play_forward(self, arrays: fn(edit Mover)) -> ignorable History fails Refusal {
+  claim if succeeds { result == positions(@steps, @size) }
+
+  var mover = Mover.checked(@size, arrays)
+  for done, step in @steps {
+    invariant mover.earlier + mover.swaps() == positions(@steps, @size)[..done]
+
+    (a, b) = @positions_of(step)
+    mover.swap(a, b, arrays)
+  }
+
+  mover.flush(arrays)
+  mover.earlier
+}
+
+fn Swaps.play_backward(self, arrays: fn(edit Mover)) -> ignorable History fails Refusal {
+  claim if succeeds { result == positions(@steps, @size).reversed() }
+
   var mover = Mover.checked(@size, arrays)
   for left, step in reverse @steps {
     invariant mover.earlier + mover.swaps() == positions(@steps, @size)[left..].reversed()
@@ -179,7 +165,7 @@ pub fn Swaps.undo_all(self, arrays: fn(edit Mover)) fails Refusal {
   }
 
   mover.flush(arrays)
-  prove mover.earlier == positions(@steps, @size).reversed()
+  mover.earlier
 }
 
 fn add_steps<I: IndexWord>(edit steps: List<(I, I)>, swaps: [(Int, Int)], rows: Size) {

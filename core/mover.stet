@@ -20,7 +20,7 @@ pub unique type Mover {
   // The size that every array must have.
   size: Size,
   internal batch: Batch,
-  // The swaps of the batches before this one, for proofs about a closure. See proved.stet.
+  // The swaps of the batches before this one, for proofs about a closure. See proved/closures.stet.
   pub readonly earlier: History = proof_only([]),
   // How many arrays this call of the closure has named so far.
   arrays_named: Int = 0,

@@ -1,17 +1,16 @@
 import reorder { IndexWord, Refusal, WrongSize }
+import ./helpers { Ticket, refusal_of }
 import ./plain
 
 // Applies the list to three arrays of different types, and expects what the plain version gives.
-fn expect_plain_result<I: IndexWord + Equal>(indices: [Int], convert: fn(Int) -> I) {
+fn expect_applied_and_undone<I: IndexWord + Equal>(indices: [Int], convert: fn(Int) -> I) {
   given = indices.map(convert)
   rows = plain.identity(indices.size)
-  var order = copy given, refusal: Refusal? = none
+  var order = copy given
   var ids = copy rows, names = rows.map(row => "row {row}"), parities = rows.map(row => u8(row % 2))
-  reorder.apply_all(edit order, (edit arrays) => {
+  refusal = refusal_of(() => reorder.apply_all(edit order, (edit arrays) => {
     arrays.move_three(edit ids, edit names, edit parities)
-  }) catch found {
-    refusal = found
-  }
+  }))
 
   expect refusal == plain.refusal(indices)
   expect order == given
@@ -19,12 +18,9 @@ fn expect_plain_result<I: IndexWord + Equal>(indices: [Int], convert: fn(Int) ->
   expect names == ids.map(row => "row {row}") and parities == ids.map(row => u8(row % 2))
 
   // Undoing is refused for the same reason, or puts everything back.
-  var undo_refusal: Refusal? = none
-  reorder.undo_all(edit order, (edit arrays) => {
-    arrays.move_two(edit ids, edit names)
-  }) catch found {
-    undo_refusal = found
-  }
+  undo_refusal = refusal_of(() => {
+    reorder.undo_all(edit order, (edit arrays) => arrays.move_two(edit ids, edit names))
+  })
 
   expect undo_refusal == refusal
   expect order == given
@@ -44,34 +40,34 @@ test "to undo, each index says where an item goes" {
 }
 
 test "every short list is applied and undone, or refused with nothing changed" {
-  for order in plain.all_lists(each(0..=4)) { expect_plain_result(order, n => n) }
+  for order in plain.all_lists(each(0..=4)) { expect_applied_and_undone(order, n => n) }
 }
 
 test "every type of index works" (seed: Int, size: u8) {
   order = plain.shuffled(size % 129, seed)
-  expect_plain_result(order, u8)
-  expect_plain_result(order, u16)
-  expect_plain_result(order, u32)
-  expect_plain_result(order, u64)
-  expect_plain_result(order, i8)
-  expect_plain_result(order, i16)
-  expect_plain_result(order, i32)
-  expect_plain_result(order, n => n)
+  expect_applied_and_undone(order, u8)
+  expect_applied_and_undone(order, u16)
+  expect_applied_and_undone(order, u32)
+  expect_applied_and_undone(order, u64)
+  expect_applied_and_undone(order, i8)
+  expect_applied_and_undone(order, i16)
+  expect_applied_and_undone(order, i32)
+  expect_applied_and_undone(order, n => n)
 }
 
 test "bytes work with a spare bit or without" (seed: Int, at: u8, index: u8) {
   var order = plain.shuffled(each(128, 129, 130, 256), seed)
-  expect_plain_result(order, u8)
+  expect_applied_and_undone(order, u8)
   order[Int(at) % order.size] = index
-  expect_plain_result(order, u8)
+  expect_applied_and_undone(order, u8)
 }
 
 test "u16 indices work with a spare bit or without" {
-  expect_plain_result(plain.shuffled(each(32_768, 32_769, 65_536), 1), u16)
+  expect_applied_and_undone(plain.shuffled(each(32_768, 32_769, 65_536), 1), u16)
 }
 
 test "a large order of any shape is applied and undone" {
-  expect_plain_result(plain.shaped(each(plain.Shape.all), 5000), u32)
+  expect_applied_and_undone(plain.shaped(each(plain.Shape.all), 5000), u32)
 }
 
 test "an array of the wrong size is refused before any array changes" {
@@ -107,13 +103,9 @@ test "arrays that are named in one call are counted from left to right" {
   sizes[wrong] = 3
   var a = plain.identity(sizes[0]), b = plain.identity(sizes[1])
   var c = plain.identity(sizes[2]), d = plain.identity(sizes[3])
-  var refusal: Refusal? = none
-  reorder.apply_all(
-    edit order,
-    (edit arrays) => arrays.move_four(edit a, edit b, edit c, edit d),
-  ) catch found {
-    refusal = found
-  }
+  refusal = refusal_of(() => {
+    reorder.apply_all(edit order, (edit arrays) => arrays.move_four(edit a, edit b, edit c, edit d))
+  })
 
   expect refusal == :wrong_size(WrongSize { array: wrong, size: 3, expected: 2 })
   expect [a, b, c, d].all(items => items.is_sorted())
@@ -139,8 +131,6 @@ test "a part of an array can be reordered, as can a list of arrays" {
 
   expect columns == [[1, 3, 2], [4, 6, 5]]
 }
-
-unique type Ticket { number: Int }
 
 test "items that can't be copied can be reordered" {
   var order = [1, 2, 0], tickets = List.filled_by(3, number => Ticket { number })

@@ -1,6 +1,7 @@
 // The calls that take a closure, so that a test can try each of them.
 
 import reorder { Mover, Refusal, Swaps }
+import ./helpers { verdict }
 import ./plain
 
 pub table Call     | is_forward: Bool | takes_picks: Bool {
@@ -33,10 +34,7 @@ pub fn Call.make(self, edit order: [Int], arrays: fn(edit Mover), unpicked: Size
 
 // Makes the call and returns any refusal. Either way, the order has to come back as it was given.
 pub fn Call.refusal(self, given: [Int], arrays: fn(edit Mover), unpicked: Size = 0) -> Refusal? {
-  var order = copy given, refusal: Refusal? = none
-  @make(edit order, arrays, unpicked) catch found { refusal = found }
-  expect order == given
-  refusal
+  verdict(given, (edit order) => @make(edit order, arrays, unpicked))
 }
 
 // What the call should make of these items.

@@ -1,9 +1,10 @@
-import reorder { IndexWord, Refusal, WrongSize }
+import reorder { IndexWord, WrongSize }
+import ./helpers { refusal_of }
 import ./plain
 
-fn expect_plain_result<I: IndexWord + Equal>(first: [Int], second: [Int], convert: fn(Int) -> I) {
-  var order = second.map(convert), refusal: Refusal? = none
-  reorder.compose(first.map(convert), edit order) catch found { refusal = found }
+fn expect_composed<I: IndexWord + Equal>(first: [Int], second: [Int], convert: fn(Int) -> I) {
+  var order = second.map(convert)
+  refusal = refusal_of(() => reorder.compose(first.map(convert), edit order))
   expect refusal == (plain.refusal(second) else plain.refusal(first))
 
   // An order is what it makes of the identity.
@@ -19,7 +20,7 @@ fn expect_plain_result<I: IndexWord + Equal>(first: [Int], second: [Int], conver
 test "every pair of short lists is composed, or refused and left alone" {
   lists = plain.all_lists(each(0..=3))
   for first in lists {
-    for second in lists { expect_plain_result(first, second, i16) }
+    for second in lists { expect_composed(first, second, i16) }
   }
 }
 
@@ -27,10 +28,10 @@ test "bytes are composed with a spare bit or without" (seed: i32, at: u8, index:
   size = each(128, 129, 256)
   good = plain.shuffled(size, seed)
   var other = plain.shuffled(size, Int(seed) + 1)
-  expect_plain_result(good, other, u8)
+  expect_composed(good, other, u8)
   other[Int(at) % size] = index
-  expect_plain_result(good, other, u8)
-  expect_plain_result(other, good, u8)
+  expect_composed(good, other, u8)
+  expect_composed(other, good, u8)
 }
 
 test "a composed order does what its two orders do in turn" (seed: i32, given: List<Text>) {

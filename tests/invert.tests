@@ -1,27 +1,28 @@
-import reorder { IndexWord, Refusal }
+import reorder { IndexWord }
+import ./helpers { refusal_of }
 import ./plain
 
-fn expect_plain_result<I: IndexWord + Equal>(indices: [Int], convert: fn(Int) -> I) {
-  var order = indices.map(convert), refusal: Refusal? = none
-  reorder.invert(edit order) catch found { refusal = found }
+fn expect_inverted<I: IndexWord + Equal>(indices: [Int], convert: fn(Int) -> I) {
+  var order = indices.map(convert)
+  refusal = refusal_of(() => reorder.invert(edit order))
   expect refusal == plain.refusal(indices)
   expected = if refusal is none { plain.inverse(indices) } else { copy indices }
   expect order == expected.map(convert)
 }
 
 test "every short list is inverted, or refused and left alone" {
-  for order in plain.all_lists(each(0..=4)) { expect_plain_result(order, i32) }
+  for order in plain.all_lists(each(0..=4)) { expect_inverted(order, i32) }
 }
 
 test "bytes are inverted with a spare bit or without" (seed: Int, at: u8, index: u8) {
   var order = plain.shuffled(each(128, 129, 256), seed)
-  expect_plain_result(order, u8)
+  expect_inverted(order, u8)
   order[Int(at) % order.size] = index
-  expect_plain_result(order, u8)
+  expect_inverted(order, u8)
 }
 
 test "a large order of any shape is inverted" {
-  expect_plain_result(plain.shaped(each(plain.Shape.all), each(5000, 40_000)), u16)
+  expect_inverted(plain.shaped(each(plain.Shape.all), each(5000, 40_000)), u16)
 }
 
 test "applying the inverse puts every item back" (seed: Int, given: List<Text>) {

@@ -1,62 +1,56 @@
 // While the indices have a spare bit, no call takes memory from the heap, even to move Texts.
 
 import reorder { IndexWord, Mover, Swaps }
-import sim
 import ./calls { move_column }
+import ./helpers { expect_bytes }
 import ./plain
 
-// The bytes that the calls on an order take in all, whether they accept the list or refuse it.
-fn bytes_taken<I: IndexWord>(indices: [Int], convert: fn(Int) -> I) -> Int {
-  first = indices.map(convert)
+// Each call on this list has to take this many bytes, whether it accepts the list or refuses it.
+fn expect_order_bytes<I: IndexWord>(bytes: Int, indices: [Int], convert: fn(Int) -> I) {
+  (first, refusal) = (indices.map(convert), plain.refusal(indices))
   var order = copy first, ids = plain.identity(indices.size), names = ids.map(id => "row {id}")
-  var refusals = 0
-  bytes = sim.bytes_allocated(() => {
-    reorder.check(edit order) catch _ { refusals += 1 }
-    reorder.apply(edit order, edit names) catch _ { refusals += 1 }
-    reorder.undo(edit order, edit names) catch _ { refusals += 1 }
-    reorder.apply_all(edit order, (edit arrays) => {
-      arrays.move_two(edit ids, edit names)
-    }) catch _ {
-      refusals += 1
-    }
-
-    reorder.undo_all(edit order, (edit arrays) => {
-      arrays.move_two(edit ids, edit names)
-    }) catch _ {
-      refusals += 1
-    }
-
-    reorder.invert(edit order) catch _ { refusals += 1 }
-    reorder.compose(first, edit order) catch _ { refusals += 1 }
+  expect_bytes(bytes, refusal, () => reorder.check(edit order))
+  expect_bytes(bytes, refusal, () => reorder.apply(edit order, edit names))
+  expect_bytes(bytes, refusal, () => reorder.undo(edit order, edit names))
+  expect_bytes(bytes, refusal, () => {
+    reorder.apply_all(edit order, (edit arrays) => arrays.move_two(edit ids, edit names))
   })
 
-  expect refusals == if plain.refusal(indices) is none { 0 } else { 7 }
-  bytes
+  expect_bytes(bytes, refusal, () => {
+    reorder.undo_all(edit order, (edit arrays) => arrays.move_two(edit ids, edit names))
+  })
+
+  expect_bytes(bytes, refusal, () => reorder.invert(edit order))
+  expect_bytes(bytes, refusal, () => reorder.compose(first, edit order))
 }
 
 test "no call takes heap memory, up to the last size that has a spare bit" {
-  bytes = plain.shuffled(each(0, 1, 128), 1)
-  expect bytes_taken(bytes, u8) == 0 and bytes_taken(bytes, i8) == 0
+  order = plain.shuffled(each(0, 1, 128), 1)
+  expect_order_bytes(0, order, u8)
+  expect_order_bytes(0, order, i8)
 }
 
 test "nor with 16-bit indices" {
   order = plain.shuffled(32_768, 1)
-  expect bytes_taken(order, u16) == 0 and bytes_taken(order, i16) == 0
+  expect_order_bytes(0, order, u16)
+  expect_order_bytes(0, order, i16)
 }
 
 test "nor on a large order of any shape" {
   order = plain.shaped(each(plain.Shape.all), 5000)
-  expect bytes_taken(order, u32) == 0 and bytes_taken(order, i32) == 0
-  expect bytes_taken(order, u64) == 0 and bytes_taken(order, n => n) == 0
+  expect_order_bytes(0, order, u32)
+  expect_order_bytes(0, order, i32)
+  expect_order_bytes(0, order, u64)
+  expect_order_bytes(0, order, n => n)
 }
 
 test "nor on an order that's too long for 16-bit indices" {
-  expect bytes_taken(plain.shuffled(100_000, 1), u32) == 0
+  expect_order_bytes(0, plain.shuffled(100_000, 1), u32)
 }
 
 test "nor on two million shuffled rows" {
   set_time_limit(120s)
-  expect bytes_taken(plain.shuffled(2_000_000, 1), u32) == 0
+  expect_order_bytes(0, plain.shuffled(2_000_000, 1), u32)
 }
 
 type Tables { names: List<Text>, ids: List<Int>, columns: List<List<Int>> }
@@ -81,22 +75,20 @@ test "nor to name many arrays" {
     columns: List.filled(40, rows),
   }
 
-  bytes = sim.bytes_allocated(() => {
+  expect_bytes(0, none, () => {
     reorder.apply_all(edit order, (edit arrays) => tables.move(edit arrays))
     reorder.undo_all(edit order, (edit arrays) => tables.move(edit arrays))
     swaps.apply_all((edit arrays) => tables.move(edit arrays))
     swaps.undo_all((edit arrays) => tables.move(edit arrays))
   })
-
-  expect bytes == 0
 }
 
 test "nor to refuse a list" {
   var order = plain.shuffled(5000, 1)
   order[4999] = each(-1, 5000, order[0])
-  expect bytes_taken(order, i32) == 0
+  expect_order_bytes(0, order, i32)
 }
 
 test "without a spare bit, each call takes one bit for each index" {
-  expect bytes_taken(plain.shuffled(256, 1), u8) == 7 * 256 / 8
+  expect_order_bytes(256 / 8, plain.shuffled(256, 1), u8)
 }

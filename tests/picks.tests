@@ -1,16 +1,12 @@
 import reorder { IndexWord, Refusal, Swaps, WrongSize }
 import ./calls { pick_calls }
+import ./helpers { Ticket, refusal_of }
 import ./plain
 
 const letters: [Char] = ['a', 'b', 'c', 'd', 'e', 'f']
 
-fn refusal_of(call: fn() fails Refusal) -> Refusal? {
-  call() catch refusal { return refusal }
-  none
-}
-
 // Expects the picks to arrange the rows like this, or to be refused for this reason, in every call.
-fn expect_result<I: IndexWord + Equal>(picks: [I], arranged: [Int], refusal: Refusal?) {
+fn expect_arranged<I: IndexWord + Equal>(picks: [I], arranged: [Int], refusal: Refusal?) {
   expect_in_place(picks, arranged, refusal)
   expect_as_swaps(picks, arranged, refusal)
 }
@@ -70,14 +66,14 @@ fn expect_as_swaps<I: IndexWord>(picks: [I], arranged: [Int], refusal: Refusal?)
 }
 
 fn expect_letters<I: IndexWord + Equal>(picks: [I], arranged: Str, swap_count: Int) {
-  expect_result(picks, arranged.bytes.map(letter => Int(letter - 'a')), none)
+  expect_arranged(picks, arranged.bytes.map(letter => Int(letter - 'a')), none)
   expect Swaps.of_picks(picks, arranged.size).steps.size == swap_count
 }
 
-fn expect_plain_result<I: IndexWord + Equal>(picks: [Int], rows: Size, convert: fn(Int) -> I) {
+fn expect_plain_arrangement<I: IndexWord + Equal>(picks: [Int], rows: Size, convert: fn(Int) -> I) {
   refusal = plain.picks_refusal(picks, rows)
   arranged = if refusal is none { plain.padded(picks, rows) } else { plain.identity(rows) }
-  expect_result(picks.map(convert), arranged, refusal)
+  expect_arranged(picks.map(convert), arranged, refusal)
 }
 
 test "picked rows come to the front, and those that they displace go where they were" {
@@ -97,20 +93,20 @@ test "there may be no picks, or one for every row" {
 
 test "bad picks are refused with nothing changed" {
   six = plain.identity(6)
-  expect_result([4, 1, 4], six, :repeated(2))
-  expect_result([5, 0, 0, 5], six, :repeated(2))
-  expect_result([0, 5, 5, 0], six, :repeated(2))
-  expect_result([3, 3, 6], six, :out_of_range(2))
-  expect_result([-7], six, :out_of_range(0))
-  expect_result([0, 1, 2, 1], [0, 1, 2], :repeated(3))
-  expect_result([0], [], :out_of_range(0))
-  expect_result([u8(72), 200], plain.identity(128), :out_of_range(1))
+  expect_arranged([4, 1, 4], six, :repeated(2))
+  expect_arranged([5, 0, 0, 5], six, :repeated(2))
+  expect_arranged([0, 5, 5, 0], six, :repeated(2))
+  expect_arranged([3, 3, 6], six, :out_of_range(2))
+  expect_arranged([-7], six, :out_of_range(0))
+  expect_arranged([0, 1, 2, 1], [0, 1, 2], :repeated(3))
+  expect_arranged([0], [], :out_of_range(0))
+  expect_arranged([u8(72), 200], plain.identity(128), :out_of_range(1))
 }
 
 test "the table may have more rows than the index type can count" {
   var arranged = [255, 0, 128] + plain.identity(1000)[3..]
   (arranged[128], arranged[255]) = (2, 1)
-  expect_result([u8(255), 0, 128], arranged, none)
+  expect_arranged([u8(255), 0, 128], arranged, none)
 }
 
 test "a negative pick counts from the end" {
@@ -135,30 +131,30 @@ test "a list may mix negative picks with others, in any signed type" {
 
 test "the same picks follow the end of a table that grows" {
   last = each(999, 1000)
-  expect_result([i32(-1), 0], [last, 0] + plain.identity(last)[2..] + [1], none)
+  expect_arranged([i32(-1), 0], [last, 0] + plain.identity(last)[2..] + [1], none)
 }
 
 test "bad negative picks are refused with nothing changed" {
   six = plain.identity(6)
-  expect_result([0, -1, 6], six, :out_of_range(2))
-  expect_result([-1, -1, Int.min_value()], six, :out_of_range(2))
-  expect_result([-1], [], :out_of_range(0))
-  expect_result([-2, 1, -2], six, :repeated(2))
+  expect_arranged([0, -1, 6], six, :out_of_range(2))
+  expect_arranged([-1, -1, Int.min_value()], six, :out_of_range(2))
+  expect_arranged([-1], [], :out_of_range(0))
+  expect_arranged([-2, 1, -2], six, :repeated(2))
 }
 
 test "a row that's picked from both ends is a repeat" {
   six = plain.identity(6)
-  expect_result([5, -1], six, :repeated(1))
-  expect_result([-6, 3, 0], six, :repeated(2))
-  expect_result([i8(-100), 100], plain.identity(200), :repeated(1))
+  expect_arranged([5, -1], six, :repeated(1))
+  expect_arranged([-6, 3, 0], six, :repeated(2))
+  expect_arranged([i8(-100), 100], plain.identity(200), :repeated(1))
 }
 
 test "an unsigned pick never counts from the end, and neither does an order's index" {
   six = plain.identity(6)
-  expect_result([u8(255)], six, :out_of_range(0))
-  expect_result([u16.max_value()], six, :out_of_range(0))
-  expect_result([u32.max_value()], six, :out_of_range(0))
-  expect_result([u64.max_value()], six, :out_of_range(0))
+  expect_arranged([u8(255)], six, :out_of_range(0))
+  expect_arranged([u16.max_value()], six, :out_of_range(0))
+  expect_arranged([u32.max_value()], six, :out_of_range(0))
+  expect_arranged([u64.max_value()], six, :out_of_range(0))
 
   var order = [0, 1, -1], ids = [0, 1, 2]
   expect reorder.check(edit order) fails :out_of_range(2)
@@ -169,55 +165,55 @@ test "an unsigned pick never counts from the end, and neither does an order's in
 
 test "every short list of picks gets the plain result" {
   (size, rows) = (each(0..=4), each(0..=5))
-  for picks in plain.all_pick_lists(size, rows) { expect_plain_result(picks, rows, n => n) }
+  for picks in plain.all_pick_lists(size, rows) { expect_plain_arrangement(picks, rows, n => n) }
 }
 
 test "so does every way to pick from six rows" {
   size = each(0..=6)
-  for order in plain.all_orders(6) { expect_plain_result(order[..size], 6, u8) }
+  for order in plain.all_orders(6) { expect_plain_arrangement(order[..size], 6, u8) }
 }
 
 test "every type of index can pick" (seed: Int, size: u8) {
   (picks, rows) = (plain.shuffled_picks(size % 129, 128, seed), each(128, 129))
-  expect_plain_result(picks, rows, u8)
-  expect_plain_result(picks, rows, u16)
-  expect_plain_result(picks, rows, u32)
-  expect_plain_result(picks, rows, u64)
-  expect_plain_result(picks, rows, i8)
-  expect_plain_result(picks, rows, i16)
-  expect_plain_result(picks, rows, i32)
-  expect_plain_result(picks, rows, n => n)
+  expect_plain_arrangement(picks, rows, u8)
+  expect_plain_arrangement(picks, rows, u16)
+  expect_plain_arrangement(picks, rows, u32)
+  expect_plain_arrangement(picks, rows, u64)
+  expect_plain_arrangement(picks, rows, i8)
+  expect_plain_arrangement(picks, rows, i16)
+  expect_plain_arrangement(picks, rows, i32)
+  expect_plain_arrangement(picks, rows, n => n)
 }
 
 test "picks may need their top bit" (seed: Int, size: u8, at: u8, row: u8) {
   var picks = plain.shuffled_picks(Int(size) + 1, 256, seed)
-  expect_plain_result(picks, 256, u8)
+  expect_plain_arrangement(picks, 256, u8)
   picks[Int(at) % picks.size] = row
-  expect_plain_result(picks, 300, u8)
+  expect_plain_arrangement(picks, 300, u8)
 }
 
 test "16-bit picks work with a spare bit or without" {
   rows = each(32_768, 32_769, 65_536)
-  expect_plain_result(plain.shuffled_picks(rows - 100, rows, 1), rows, u16)
+  expect_plain_arrangement(plain.shuffled_picks(rows - 100, rows, 1), rows, u16)
 }
 
 test "every signed type can count from the end" (seed: Int, size: u8) {
   rows = each(64, 65, 128, 129, 200, 1000)
   picks = plain.signed_picks(Int(size) + 1, rows, 128, seed)
-  expect_plain_result(picks, rows, i8)
-  expect_plain_result(picks, rows, i16)
-  expect_plain_result(picks, rows, i32)
-  expect_plain_result(picks, rows, n => n)
+  expect_plain_arrangement(picks, rows, i8)
+  expect_plain_arrangement(picks, rows, i16)
+  expect_plain_arrangement(picks, rows, i32)
+  expect_plain_arrangement(picks, rows, n => n)
 }
 
 test "negative picks reach rows, and fill a front, that their type can't count" {
-  expect_result([i8(-1)], [999] + plain.identity(999)[1..] + [0], none)
-  expect_plain_result(plain.signed_picks(256, 1000, 128, 1), 1000, i8)
+  expect_arranged([i8(-1)], [999] + plain.identity(999)[1..] + [0], none)
+  expect_plain_arrangement(plain.signed_picks(256, 1000, 128, 1), 1000, i8)
 }
 
 test "16-bit negative picks work wherever their marks go" {
   (size, rows) = (each(32_768, 32_769, 65_536), each(16_384, 32_768, 70_000))
-  expect_plain_result(plain.signed_picks(size, rows, 32_768, 1), rows, i16)
+  expect_plain_arrangement(plain.signed_picks(size, rows, 32_768, 1), rows, i16)
 }
 
 test "negative picks give the same steps as their rows' own numbers" (seed: Int, size: u8) {
@@ -228,9 +224,9 @@ test "negative picks give the same steps as their rows' own numbers" (seed: Int,
 
 test "picks of any shape work, from a few rows to all of them" {
   picks = copy plain.shaped(each(plain.Shape.all), 2000)[..each(20, 128, 129, 1000, 1999, 2000)]
-  expect_plain_result(picks, 2000, u32)
-  expect_plain_result(picks.sorted(), 2000, u32)
-  expect_plain_result(plain.with_mixed_signs(picks, 2000), 2000, i32)
+  expect_plain_arrangement(picks, 2000, u32)
+  expect_plain_arrangement(picks.sorted(), 2000, u32)
+  expect_plain_arrangement(plain.with_mixed_signs(picks, 2000), 2000, i32)
 }
 
 test "one array of the wrong size is refused, even if it's as long as the picks" {
@@ -277,8 +273,6 @@ test "constant picks can be split, at once however many rows there are" {
   expect swaps.size == 1 << 56 and swaps.steps.size == 2
   expect Swaps.of_picks([i8(-1)], 1 << 56).positions_of((0, -1)) == (0, (1 << 56) - 1)
 }
-
-unique type Ticket { number: Int }
 
 test "items that can't be copied can be picked" {
   var picks = [2], tickets = List.filled_by(3, number => Ticket { number })

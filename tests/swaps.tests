@@ -1,7 +1,7 @@
 import reorder { IndexWord, Swaps, WrongSize }
 import ./plain
 
-fn expect_plain_result<I: IndexWord>(order: [Int], convert: fn(Int) -> I) {
+fn expect_split<I: IndexWord>(order: [Int], convert: fn(Int) -> I) {
   swaps = Swaps.of(order.map(convert)) catch refusal {
     expect plain.refusal(order) == refusal
     return
@@ -32,16 +32,16 @@ fn expect_plain_result<I: IndexWord>(order: [Int], convert: fn(Int) -> I) {
 }
 
 test "every short list is split into the fewest swaps, or refused" {
-  for order in plain.all_lists(each(0..=4)) { expect_plain_result(order, n => n) }
+  for order in plain.all_lists(each(0..=4)) { expect_split(order, n => n) }
 }
 
 test "swaps do what their order does, every time" (seed: Int, size: u8) {
-  expect_plain_result(plain.shuffled(Int(size) + 1, seed), u8)
-  expect_plain_result(plain.shuffled(Int(size) * 3, seed), u32)
+  expect_split(plain.shuffled(Int(size) + 1, seed), u8)
+  expect_split(plain.shuffled(Int(size) * 3, seed), u32)
 }
 
 test "a large order of any shape is split" {
-  expect_plain_result(plain.shaped(each(plain.Shape.all), 5000), u16)
+  expect_split(plain.shaped(each(plain.Shape.all), 5000), u16)
 }
 
 const rotation: [u8] = [1, 2, 0]

@@ -1,0 +1,28 @@
+// What the tests share, apart from the plain versions in plain.tests.
+
+import reorder { Refusal }
+import sim
+
+pub fn refusal_of(call: fn() fails Refusal) -> Refusal? {
+  call() catch refusal { return refusal }
+  none
+}
+
+// Makes a call on a copy of the list, and returns any refusal. Either way, the list has to come
+// back as it was given.
+pub fn verdict<I: Copy + Equal>(given: [I], call: fn(edit [I]) fails Refusal) -> Refusal? {
+  var list = copy given
+  refusal = refusal_of(() => call(edit list))
+  expect list == given
+  refusal
+}
+
+// The call has to take just this much from the heap, and end with this refusal, or with none.
+pub fn expect_bytes(bytes: Int, refusal: Refusal?, call: fn() fails Refusal) {
+  var found: Refusal? = none
+  taken = sim.bytes_allocated(() => found = refusal_of(call))
+  expect found == refusal and taken == bytes
+}
+
+// An item that can't be copied.
+pub unique type Ticket { pub number: Int }

@@ -3,12 +3,9 @@
 
 import random
 import reorder { Swaps }
+import ./support/confirm { confirm }
 
 const size = 2_000_000
-
-fn confirm(holds: Bool, what: Str) {
-  if not holds { panic("wrong after {what}") }
-}
 
 fn main() {
   identity = List.filled_by(size, at => u32(at))

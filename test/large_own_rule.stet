@@ -1,7 +1,9 @@
 // Times every call that takes a closure on two million rows whose prices have a `where`, written as
 // the README shows. A call takes hundredths of a second, or a minute if every batch tests the rule.
 
-import reorder { Mover, Refusal, Swaps }
+import reorder { Refusal }
+import ./support/calls { Call }
+import ./support/confirm { confirm }
 
 const rows = 2_000_000
 
@@ -11,27 +13,6 @@ type Prices = List<Int> where it.all(price => price >= 0)
 // allow(slow-guard): the rule is meant to run.
 fn Stock.lend(edit self, call: fn(edit [Int], edit [Int]) fails Refusal) {
   call(edit @ids, edit @prices)
-}
-
-// Each call is followed by the one that undoes it.
-table Call    | is_forward: Bool {
-  apply       | true
-  undo        | false
-  apply_swaps | true
-  undo_swaps  | false
-  apply_picks | true
-  undo_picks  | false
-}
-
-fn Call.make(self, edit order: [Int], arrays: fn(edit Mover)) {
-  match self {
-    :apply => reorder.apply_all(edit order, arrays)
-    :undo => reorder.undo_all(edit order, arrays)
-    :apply_swaps => Swaps.of(order).apply_all(arrays)
-    :undo_swaps => Swaps.of(order).undo_all(arrays)
-    :apply_picks => reorder.apply_picks_all(edit order, rows, arrays)
-    :undo_picks => reorder.undo_picks_all(edit order, rows, arrays)
-  }
 }
 
 fn confirm_quick<E>(what: Str, work: fn() fails E) fails E {
@@ -60,8 +41,7 @@ fn main() {
     })
 
     expected = if call.is_forward { rotated } else { identity }
-    if stock.ids != expected or stock.prices != expected or ids != expected or prices != expected {
-      panic("wrong after {call}")
-    }
+    confirm(stock.ids == expected and stock.prices == expected, "{call} on a record")
+    confirm(ids == expected and prices == expected, "{call} on a list type")
   }
 }

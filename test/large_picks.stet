@@ -2,12 +2,9 @@
 
 import random
 import reorder { IndexWord, Swaps }
+import ./support/confirm { confirm }
 
 const rows = 10_000_000
-
-fn confirm(holds: Bool, what: Str) {
-  if not holds { panic("wrong after {what}") }
-}
 
 // `given` may write the rows in `front` as negative picks.
 fn run_calls<I: IndexWord + Equal>(given: [I], front: [u32], identity: [u32]) {

@@ -5,7 +5,8 @@ import reorder { Mover }
 import runtime
 import sim
 import tasks
-import ./calls { Call, move_column }
+import /test/support/calls { Call }
+import ./helpers { move_column }
 import ./moves { Move, Place }
 import ./plain
 

@@ -1,8 +1,7 @@
 // While the indices have a spare bit, no call takes memory from the heap, even to move Texts.
 
 import reorder { IndexWord, Mover, Swaps }
-import ./calls { move_column }
-import ./helpers { expect_bytes }
+import ./helpers { expect_bytes, move_column }
 import ./plain
 
 // Each call on this list has to take this many bytes, whether it accepts the list or refuses it.

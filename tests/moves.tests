@@ -1,7 +1,7 @@
 // Closures as data: each call that a closure can make, and each place where it can make it.
 
 import reorder { Mover }
-import ./calls { move_column }
+import ./helpers { move_column }
 
 // How many columns the moves below have to be given.
 pub const column_count = 5

@@ -1,13 +1,14 @@
 // A closure names all of its arrays in one call, since a second call could name one of them again.
 
 import reorder { Refusal }
-import ./calls { Call, pick_calls }
+import /test/support/calls { Call, pick_calls }
+import ./helpers { call_verdict, reordered }
 import ./moves { Move, Place }
 import ./plain
 
 test "an array that's named again in a later call is refused, with nothing changed" {
   var ids = [0, 1, 2], names = ['a', 'b', 'c']
-  refusal = each(Call.all).refusal([1, 2, 0], (edit arrays) => {
+  refusal = call_verdict(each(Call.all), [1, 2, 0], (edit arrays) => {
     arrays.move(edit ids)
     arrays.move(edit names)
     arrays.move(edit ids)
@@ -20,12 +21,12 @@ test "an array that's named again in a later call is refused, with nothing chang
 // Names ids and names in two calls, in the closure itself and then in a part of a larger call.
 fn expect_second_call(call: Call, order: [Int], given_ids: [Int], given_names: [Char]) {
   var ids = copy given_ids, names = copy given_names, days = copy given_ids
-  expect call.refusal(order, (edit arrays) => {
+  expect call_verdict(call, order, (edit arrays) => {
     arrays.move(edit ids)
     arrays.move(edit names)
   }) == :second_call
 
-  expect call.refusal(order, (edit arrays) => arrays.move(edit days, (edit rest) => {
+  expect call_verdict(call, order, (edit arrays) => arrays.move(edit days, (edit rest) => {
     rest.move(edit ids)
     rest.move(edit names)
   })) == :second_call
@@ -52,7 +53,7 @@ test "a second call is reported before a bad index" {
 
 test "a second call is reported before a wrong size when only some rows are picked" {
   var names = ['a', 'b', 'c', 'd', 'e', 'f'], ids = plain.identity(5)
-  refusal = each(pick_calls()).refusal([4, 1], (edit arrays) => {
+  refusal = call_verdict(each(pick_calls()), [4, 1], (edit arrays) => {
     arrays.move(edit names)
     arrays.move(edit ids)
   }, unpicked: 4)
@@ -69,10 +70,10 @@ fn expect_once_or_refused(call: Call, order: [Int], place: Place, side_by_side: 
   rows = plain.identity(order.size)
   var columns = List.filled(moves.column_count, rows)
   refusal =
-    call.refusal(order, (edit arrays) => place.make(side_by_side, edit columns, edit arrays))
+    call_verdict(call, order, (edit arrays) => place.make(side_by_side, edit columns, edit arrays))
   for at, column in columns {
     is_moved = refusal is none and side_by_side.any(move => at < move.arrays)
-    expect column == if is_moved { call.reordered(order, rows) } else { rows }
+    expect column == if is_moved { reordered(call, order, rows) } else { rows }
   }
 
   expect if side_by_side.size <= 1 { refusal is none } else { refusal == :second_call }

@@ -1,7 +1,8 @@
 // Tables that have a `where` of their own, written as the README shows.
 
 import reorder { Refusal, WrongSize }
-import ./calls { Call }
+import /test/support/calls { Call }
+import ./helpers { reordered }
 import ./plain
 
 fn is_never_overdrawn(amounts: [Int]) -> Bool {
@@ -123,7 +124,7 @@ type RowCount = Int where 0 <= it <= 1000
 fn drawn(call: Call, size: Size, unpicked: Size, seed: Int) -> (List<Int>, List<Row>) {
   count = size + unpicked
   picks = plain.shuffled_picks(size, count, seed)
-  places = plain.inverse(call.reordered(plain.padded(picks, count), plain.identity(count)))
+  places = plain.inverse(reordered(call, plain.padded(picks, count), plain.identity(count)))
   rows = List.filled_by(count, at => Row { before: at, after: places[at] })
   (if call.takes_picks { plain.with_mixed_signs(picks, count) } else { picks }, rows)
 }

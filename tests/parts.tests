@@ -1,7 +1,8 @@
 // One call names any number of arrays, by being made of parts.
 
 import reorder { Mover, WrongSize }
-import ./calls { Call, move_column, pick_calls }
+import /test/support/calls { Call, pick_calls }
+import ./helpers { call_verdict, move_column, reordered }
 import ./plain
 
 const rotation: [Int] = [1, 2, 0]
@@ -50,7 +51,7 @@ fn Wide.move(edit self, edit arrays: Mover) {
 test "twelve fields of one record are reordered in one call" {
   call = each(Call.all)
   var wide = Wide([0, 1, 2])
-  expect call.refusal(rotation, (edit arrays) => wide.move(edit arrays)) is none
+  expect call_verdict(call, rotation, (edit arrays) => wide.move(edit arrays)) is none
   expect wide == Wide(if call.is_forward { [1, 2, 0] } else { [2, 0, 1] })
 }
 
@@ -62,7 +63,7 @@ test "a call's own arrays are counted before the rest" {
   var three = copy given[3..6]
   var four = copy given[6..10]
   var last = copy given[10]
-  refusal = call.refusal(rotation, (edit arrays) => {
+  refusal = call_verdict(call, rotation, (edit arrays) => {
     arrays.move(edit one, (edit second) => {
       second.move_two(edit two[0], edit two[1], (edit third) => {
         third.move_three(edit three[0], edit three[1], edit three[2], (edit fourth) => {
@@ -98,11 +99,11 @@ fn Supplier.move(edit self, edit arrays: Mover) { arrays.move_two(edit @names, e
 test "one call covers two tables that name their own arrays" {
   call = each(Call.all)
   var stock = Stock([0, 1, 2]), supplier = Supplier([0, 1, 2])
-  refusal = call.refusal(rotation, (edit arrays) => {
+  refusal = call_verdict(call, rotation, (edit arrays) => {
     arrays.move_table(edit stock, Stock.move, (edit rest) => supplier.move(edit rest))
   })
 
-  rows = call.reordered(rotation, [0, 1, 2])
+  rows = reordered(call, rotation, [0, 1, 2])
   expect refusal is none and stock == Stock(rows) and supplier == Supplier(rows)
 }
 
@@ -110,7 +111,7 @@ test "a wrong size is counted over the arrays of both tables" {
   call = each(Call.all)
   short = Supplier { ..Supplier([0, 1, 2]), days: [0, 1] }
   var stock = Stock([0, 1, 2]), supplier = copy short
-  refusal = call.refusal(rotation, (edit arrays) => {
+  refusal = call_verdict(call, rotation, (edit arrays) => {
     arrays.move_table(edit stock, Stock.move, (edit rest) => supplier.move(edit rest))
   })
 
@@ -122,7 +123,7 @@ test "one call covers names and a list of any number of arrays" {
   (call, count) = (each(Call.all), each(0, 1, 40))
   rows = plain.identity(300)
   var names = rows.map(row => "{row}"), columns = List.filled(count, rows)
-  refusal = call.refusal(rows[1..] + [0], (edit arrays) => {
+  refusal = call_verdict(call, rows[1..] + [0], (edit arrays) => {
     arrays.move(edit names, (edit rest) => rest.move_each(edit columns, move_column))
   })
 
@@ -134,16 +135,16 @@ test "one call covers names and a list of any number of arrays" {
 test "a list of tables is reordered and counted entry by entry, before the rest" {
   call = each(Call.all)
   var stocks = [Stock([0, 1, 2]), Stock([0, 1, 2])], supplier = Supplier([0, 1, 2])
-  expect call.refusal(rotation, (edit arrays) => {
+  expect call_verdict(call, rotation, (edit arrays) => {
     arrays.move_each(edit stocks, Stock.move, (edit rest) => supplier.move(edit rest))
   }) is none
 
-  rows = call.reordered(rotation, [0, 1, 2])
+  rows = reordered(call, rotation, [0, 1, 2])
   expect stocks == [Stock(rows), Stock(rows)] and supplier == Supplier(rows)
 
   stocks[1].names.clear()
   supplier.days.clear()
-  refusal = call.refusal(rotation, (edit arrays) => {
+  refusal = call_verdict(call, rotation, (edit arrays) => {
     arrays.move_each(edit stocks, Stock.move, (edit rest) => supplier.move(edit rest))
   })
 
@@ -155,7 +156,7 @@ test "one call picks from two tables and a list of 40 arrays" {
   picked: List<Int> = [2, 0, 5, 3, 4, 1]
   (before, after) = if call.is_forward { (six, picked) } else { (picked, six) }
   var stock = Stock(before), supplier = Supplier(before), columns = List.filled(40, before)
-  refusal = call.refusal([2, 0, 5], (edit arrays) => {
+  refusal = call_verdict(call, [2, 0, 5], (edit arrays) => {
     arrays.move_table(edit stock, Stock.move, (edit rest) => {
       rest.move_table(edit supplier, Supplier.move, (edit last) => {
         last.move_each(edit columns, move_column)
@@ -178,6 +179,6 @@ test "a table's rows stay whole when its closure names a list of its columns, an
   call = each(Call.all)
   var shelf = Shelf { ids: [7, 8, 9], columns: [[70, 80, 90], [1, 2, 3]] }
   order = if call.is_forward { rotation } else { plain.inverse(rotation) }
-  expect call.refusal(order, (edit arrays) => shelf.move(edit arrays)) is none
+  expect call_verdict(call, order, (edit arrays) => shelf.move(edit arrays)) is none
   expect shelf == Shelf { ids: [8, 9, 7], columns: [[80, 90, 70], [2, 3, 1]] }
 }

@@ -1,6 +1,6 @@
 import reorder { IndexWord, Refusal, Swaps, WrongSize }
-import ./calls { pick_calls }
-import ./helpers { Ticket, refusal_of }
+import /test/support/calls { pick_calls }
+import ./helpers { Ticket, call_verdict, refusal_of }
 import ./plain
 
 const letters: [Char] = ['a', 'b', 'c', 'd', 'e', 'f']
@@ -244,7 +244,8 @@ test "a closure's wrong size is refused ahead of a bad pick, unless the picks ar
   lists: List<List<Int>> = [[4, 1], [-2, 1], [], [9]]
   (call, picks) = (each(pick_calls()), each(lists))
   var names = copy letters, ids = plain.identity(5)
-  refusal = call.refusal(
+  refusal = call_verdict(
+    call,
     picks,
     (edit arrays) => arrays.move_two(edit names, edit ids),
     unpicked: 6 - picks.size,

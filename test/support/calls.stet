@@ -1,9 +1,9 @@
-// The calls that take a closure, so that a test can try each of them.
+// The calls that take a closure, so that a test or a script can try each of them. It isn't a .tests
+// file, since a script couldn't import that.
 
-import reorder { Mover, Refusal, Swaps }
-import ./helpers { verdict }
-import ./plain
+import reorder { Mover, Swaps }
 
+// Each call is followed by the one that undoes it.
 pub table Call     | is_forward: Bool | takes_picks: Bool {
   apply            | true             | false
   undo             | false            | false
@@ -31,17 +31,3 @@ pub fn Call.make(self, edit order: [Int], arrays: fn(edit Mover), unpicked: Size
     :undo_pick_swaps => Swaps.of_picks(order, rows).undo_all(arrays)
   }
 }
-
-// Makes the call and returns any refusal. Either way, the order has to come back as it was given.
-pub fn Call.refusal(self, given: [Int], arrays: fn(edit Mover), unpicked: Size = 0) -> Refusal? {
-  verdict(given, (edit order) => @make(edit order, arrays, unpicked))
-}
-
-// What the call should make of these items.
-pub fn Call.reordered<T: Copy>(self, order: [Int], items: [T]) -> List<T> {
-  if @is_forward { return plain.applied(order, items) }
-  plain.applied(plain.inverse(order), items)
-}
-
-// The part that `move_each` needs for a list of arrays.
-pub fn move_column(edit column: List<Int>, edit arrays: Mover) { arrays.move(edit column) }

@@ -38,12 +38,12 @@ test "picks that leave the bit below their sign spare hold their own marks" {
   expect_plain_marks([-(1 << 56), (1 << 56) - 1, -1, 0], 1 << 56)
 }
 
-test "larger picks have their marks on the stack" {
+test "picks that need the bit below their sign have their marks on the stack" {
   expect SignedMarks.blank([i8(-1), each(-128, -65, 64, 127)], 1000) is :on_stack(_)
   expect_plain_marks(around_zero(128).map(i8), 1000)
 }
 
-test "or on the heap, if there are more than the stack has room for" {
+test "large picks have their marks on the heap, if the stack has no room for them" {
   picks = around_zero(32_768).map(i16)
   expect SignedMarks.blank(picks[..32_768], 100_000) is :on_stack(_)
   expect SignedMarks.blank(picks[..32_769], 100_000) is :on_heap(_)

@@ -18,7 +18,7 @@ test "a step holds any position in the front, and any row that a pick can name" 
   }
 }
 
-test "so does one of a wider type" {
+test "a step of 16 bits or more holds the last position of the front, and a far row" {
   rows = 1 << 56
   expect read_back<i16>(65_535, rows - 32_768, rows) == (65_535, rows - 32_768)
   expect read_back<i32>((1 << 32) - 1, rows - (1 << 31), rows) == ((1 << 32) - 1, rows - (1 << 31))

@@ -80,7 +80,7 @@ test "a closure that only makes its second call in a later batch is stopped" {
   })
 }
 
-test "so is one that makes it in a part, in any batch" {
+test "a closure that only makes a second call in a part, in a later batch, is stopped" {
   (call, slip) = (each(Call.all), each(1..=3))
   place = each(Place.closure, Place.rest_of(:one), Place.table_part, Place.entry_part)
   expect_panic(late_second_call, () => {

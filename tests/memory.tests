@@ -23,19 +23,19 @@ fn expect_order_bytes<I: IndexWord>(bytes: Int, indices: [Int], convert: fn(Int)
   expect_bytes(bytes, refusal, () => reorder.compose(first, edit order))
 }
 
-test "no call takes heap memory, up to the last size that has a spare bit" {
+test "an order of bytes takes no heap memory, up to the last size with a spare bit" {
   order = plain.shuffled(each(0, 1, 128), 1)
   expect_order_bytes(0, order, u8)
   expect_order_bytes(0, order, i8)
 }
 
-test "nor with 16-bit indices" {
+test "an order of 16-bit indices takes no heap memory, at the last size with a spare bit" {
   order = plain.shuffled(32_768, 1)
   expect_order_bytes(0, order, u16)
   expect_order_bytes(0, order, i16)
 }
 
-test "nor on a large order of any shape" {
+test "a large order of any shape takes no heap memory" {
   order = plain.shaped(each(plain.Shape.all), 5000)
   expect_order_bytes(0, order, u32)
   expect_order_bytes(0, order, i32)
@@ -43,11 +43,11 @@ test "nor on a large order of any shape" {
   expect_order_bytes(0, order, n => n)
 }
 
-test "nor on an order that's too long for 16-bit indices" {
+test "an order that's too long for 16-bit indices takes no heap memory" {
   expect_order_bytes(0, plain.shuffled(100_000, 1), u32)
 }
 
-test "nor on two million shuffled rows" {
+test "an order of two million shuffled rows takes no heap memory" {
   set_time_limit(120s)
   expect_order_bytes(0, plain.shuffled(2_000_000, 1), u32)
 }
@@ -64,7 +64,7 @@ fn Tables.move(edit self, edit arrays: Mover) {
   })
 }
 
-test "nor to name many arrays" {
+test "naming many arrays takes no heap memory" {
   (rows, given) = (plain.identity(300), plain.shuffled(300, 1))
   swaps = Swaps.of(given)
   var order = copy given
@@ -82,7 +82,7 @@ test "nor to name many arrays" {
   })
 }
 
-test "nor to refuse a list" {
+test "refusing an order takes no heap memory" {
   var order = plain.shuffled(5000, 1)
   order[4999] = each(-1, 5000, order[0])
   expect_order_bytes(0, order, i32)

@@ -63,7 +63,7 @@ test "a ledger of 132 rows is reordered, though it's overdrawn when it's half mo
   expect ledger.amounts[..4] == [66, -66, 1, -1] and ledger.amounts[130..] == [65, -65]
 }
 
-test "so is one of any even count of rows up to 2,000" {
+test "a ledger of any even count of rows up to 2,000 is reordered and put back" {
   set_time_limit(120s)
   (apply, undo) = each(round_trips)
   for rows in 2..=2000 by 2 { _ = rotate_and_undo(rows, apply, undo) }
@@ -150,7 +150,10 @@ test "no rule is tested on a half-moved table" (size: RowCount, spare: RowCount,
 }
 
 // allow(slow-guard): the rules are meant to run.
-test "nor on a list's entries, if each has its own call" (size: RowCount, seed: Int) {
+test "no rule is tested on a list's half-moved entry, if each has its own call" (
+  size: RowCount,
+  seed: Int,
+) {
   (given, rows) = drawn(:apply, size, 0, seed)
   var order = copy given, columns = List<Settled>(), tables = List<Strict>()
   columns.grow_by(2, rows)

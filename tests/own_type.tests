@@ -29,7 +29,7 @@ test "a signed type of my own counts from the end" {
   expect ids == plain.identity(1000)
 }
 
-test "any other type of my own doesn't" {
+test "a type of my own that isn't signed never counts from the end" {
   var picks = [Id { number: u64.max_value() }]
   expect reorder.check_picks(edit picks, 6) fails :out_of_range(0)
 }

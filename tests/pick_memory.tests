@@ -35,13 +35,13 @@ test "picks take no heap memory, up to the last count of rows that has a spare b
   expect_pick_bytes(0, many.map(i16), 32_768)
 }
 
-test "nor to refuse picks" {
+test "refusing picks takes no heap memory" {
   var picks = plain.shuffled_picks(each(2, 500, 5000), 5000, 1)
   picks.push(each(-5001, 5000, picks[0]))
   expect_pick_bytes(0, picks.map(i32), 5000, plain.picks_refusal(picks, 5000))
 }
 
-test "nor for few or many picks from two million rows, even if the last one repeats" {
+test "picks from two million rows take no heap memory, even if the last one repeats" {
   set_time_limit(120s)
   (size, rows) = (each(100, 1_000_000), 2_000_000)
   var picks = plain.shuffled_picks(size, rows, 1).map(u32)
@@ -50,7 +50,7 @@ test "nor for few or many picks from two million rows, even if the last one repe
   expect_pick_bytes(0, picks, rows, :repeated(size - 1))
 }
 
-test "negative picks take none either, even when they need every bit of their type" {
+test "negative picks take no heap memory, even when they need every bit of their type" {
   size = each(1, 50, 32_768)
   for rows in [64, 65, 128] {
     expect_pick_bytes(0, plain.signed_picks(size, rows, 128, 1).map(i8), rows)
@@ -61,12 +61,12 @@ test "negative picks take none either, even when they need every bit of their ty
   }
 }
 
-test "nor to refuse them, even if there are more than the stack has marks for" {
+test "refusing negative picks takes no heap memory, even with too many for the stack" {
   expect_pick_bytes(0, [i8(-128), 127, -1], 128, :repeated(2))
   expect_pick_bytes(0, List.filled(40_000, i16(-32_768)), 32_768, :repeated(1))
 }
 
-test "nor for many from two million rows" {
+test "a million negative picks from two million rows take no heap memory" {
   set_time_limit(120s)
   (size, rows) = (1_000_000, 2_000_000)
   var picks = plain.signed_picks(size, rows, rows, 1).map(i32)
@@ -89,7 +89,7 @@ test "without a spare bit, a call takes one bit for each pick, in whole words" {
   expect_pick_bytes(6400 / 8, plain.shuffled_picks(6400, 65_536, 1).map(u16), 65_536)
 }
 
-test "and no more than one for each row, if there are too many picks" {
+test "without a spare bit, too many picks take only one bit for each row" {
   expect_pick_bytes(256 / 8, List.filled(5000, u8(7)), 256, :repeated(1))
 }
 

@@ -168,7 +168,7 @@ test "every short list of picks gets the plain result" {
   for picks in plain.all_pick_lists(size, rows) { expect_plain_arrangement(picks, rows, n => n) }
 }
 
-test "so does every way to pick from six rows" {
+test "every way to pick from six rows gets the plain result" {
   size = each(0..=6)
   for order in plain.all_orders(6) { expect_plain_arrangement(order[..size], 6, u8) }
 }

@@ -117,6 +117,7 @@ pub fn mark_on_heap<I: IndexWord>(order: [I]) -> BitSet fails Refusal {
   check_index_range(order, order.size)
   var marks = room_for(order.size)
   for at, entry in order {
+    // No index has repeated so far, and the marks are on just the positions that they name.
     invariant is_distinct_up_to(order, at)
     invariant every index: Int { marks.has(index) == is_named_before(order, at, index) }
 

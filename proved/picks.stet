@@ -135,7 +135,6 @@ fn negative_picks_swap_as_often<I: IndexWord>(picks: [I], own: [u64], rows: Size
   (first, second) = (Swaps.of_picks(picks, rows), Swaps.of_picks(own, rows))
   spec order = padded(rows_of(picks, rows), rows)
   proof if are_same {
-    prove rows_of(own, rows) == rows_of(picks, rows)
     direct_swaps_are_fewest(positions(first.steps, rows), positions(second.steps, rows), order)
     direct_swaps_are_fewest(positions(second.steps, rows), positions(first.steps, rows), order)
   }

@@ -21,7 +21,7 @@ pub unique type Mover {
   size: Size,
   internal batch: Batch,
   // The swaps of the batches before this one, for proofs about a closure. See proved/closures.stet.
-  pub readonly earlier: History = proof_only([]),
+  pub readonly earlier: ProofOnly<List<(Int, Int)>> = proof_only([]),
   // How many arrays this call of the closure has named so far.
   arrays_named: Int = 0,
   // Whether the closure, or the part of it that's running, has made its one call.
